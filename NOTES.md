@@ -1,0 +1,21 @@
+# Notes
+
+## Open questions
+- **Where does a finish leave the write pointer?** SPEC.md doesn't say. Here it stays where it was,
+  so it still shows how much was written. Many real devices move it to the zone's end.
+- **Is an append of 0 bytes a mistake?** It meets SPEC.md's three conditions, so it's accepted at the
+  write pointer of an empty or open zone, and changes nothing.
+- **May the capacity equal the zone size?** SPEC.md says "smaller", so equal is refused, though some
+  real devices are built that way.
+- **Should an append carry data?** SPEC.md never reads any back, so an append is only a zone, an
+  offset and a length, and the device stores no bytes.
+
+## Rules that must always hold
+1. My append is accepted exactly when its zone is empty or open, it starts at the write pointer, its
+   length is a multiple of the block size, and it ends within the zone's capacity.
+2. A full or finished zone takes no append until I reset it, so nothing I wrote is overwritten.
+3. A reset puts the pointer back at the zone's start and makes the zone empty.
+4. The mirror's pointer always lies between the zone's start and its start plus capacity.
+5. A rejected command changes nothing, never reaches the device, and tells me a reason that's true.
+6. Each accepted command reaches the device once, in the order that I sent it.
+7. If the device and the mirror differ at the end of a batch, I'm told.
