@@ -1,0 +1,157 @@
+// The write pointer and state of every zone, and the rules for changing them.
+import ./geometry { Geometry, Natural }
+
+pub type State = empty | open | full | finished
+pub data Zone { state: State, pointer: Int }
+
+pub type Rejection =
+  | no_such_zone(zone_count: Int)
+  | zone_finished
+  | zone_full
+  | misaligned_offset(offset: Int, block_size: Int)
+  | behind_pointer(offset: Int, pointer: Int)
+  | ahead_of_pointer(offset: Int, pointer: Int)
+  | misaligned_length(length: Int, block_size: Int)
+  | past_capacity(length: Int, room: Int)
+
+pub type Mirror { pub readonly geometry: Geometry, pub readonly zones: List<Zone> }
+  claim @zones.size == @geometry.zone_count
+  claim every number, zone in @zones {
+    is_sound(zone, number * @geometry.zone_size, @geometry.capacity)
+  }
+
+// The pointer is within the zone's capacity, and the state says truly where it is.
+spec fn is_sound(zone: Zone, start: Int, capacity: Int) -> Bool {
+  start <= zone.pointer <= start + capacity and match zone.state {
+    :empty => zone.pointer == start
+    :open => start < zone.pointer < start + capacity
+    :full => zone.pointer == start + capacity
+    :finished => true
+  }
+}
+
+// SPEC.md's conditions for an append.
+pub spec fn Mirror.allows(self, number: Int, offset: Int, length: Int) -> Bool {
+  0 <= number < @zones.size
+    and @zones[number].state is :empty | :open
+    and offset == @zones[number].pointer
+    and length % @geometry.block_size == 0
+    and offset + length <= number * @geometry.zone_size + @geometry.capacity
+}
+
+// Whether everything that a rejection says is true of this append.
+spec fn Mirror.bears_out(self, reason: Rejection, number: Int, offset: Int, length: Int) -> Bool {
+  if not (0 <= number < @zones.size) { return reason is :no_such_zone(n) and n == @zones.size }
+  zone = @zones[number]
+  block = @geometry.block_size
+  left = number * @geometry.zone_size + @geometry.capacity - zone.pointer
+
+  match reason {
+    :no_such_zone(_) => false
+    :zone_finished => zone.state == :finished
+    :zone_full => zone.state == :full
+    :misaligned_offset(at, size) => at == offset and size == block and offset % block != 0
+    :behind_pointer(at, pointer) => at == offset and pointer == zone.pointer and offset < pointer
+    :ahead_of_pointer(at, pointer) => at == offset and pointer == zone.pointer and offset > pointer
+    :misaligned_length(n, size) => n == length and size == block and length % block != 0
+    :past_capacity(n, room) => n == length and room == left and length > room
+  }
+}
+
+spec fn Mirror.differs_only_at(self, before: Mirror, number: Int) -> Bool {
+  @geometry == before.geometry
+    and @zones.size == before.zones.size
+    and every other in 0..@zones.size { other == number or @zones[other] == before.zones[other] }
+}
+
+pub fn Mirror.new(geometry: Geometry) -> Mirror {
+  claim result.geometry == geometry and every zone in result.zones { zone.state == :empty }
+
+  zones = List.filled_by(geometry.zone_count, number => empty_zone(geometry, number))
+  Mirror { geometry, zones }
+}
+
+fn empty_zone(geometry: Geometry, number: Natural) -> Zone {
+  Zone { state: :empty, pointer: geometry.start(number) }
+}
+
+fn Mirror.check_exists(self, number: Natural) {
+  if number >= @zones.size { fail Rejection.no_such_zone(@zones.size) }
+}
+
+pub fn Mirror.zone(self, number: Natural) -> Zone {
+  @check_exists(number)
+  @zones[number]
+}
+
+// Fails with the first rule that an append would break.
+fn Mirror.check_append(self, number: Natural, offset: Natural, length: Natural) {
+  zone = @zone(number)
+  match zone.state {
+    :finished => fail Rejection.zone_finished
+    :full => fail Rejection.zone_full
+    :empty | :open => {}
+  }
+
+  block_size = @geometry.block_size
+  if offset != zone.pointer {
+    if offset % block_size != 0 { fail Rejection.misaligned_offset(offset, block_size) }
+    if offset < zone.pointer { fail Rejection.behind_pointer(offset, zone.pointer) }
+    fail Rejection.ahead_of_pointer(offset, zone.pointer)
+  }
+
+  if length % block_size != 0 { fail Rejection.misaligned_length(length, block_size) }
+  room = @geometry.limit(number) - zone.pointer
+  if length > room { fail Rejection.past_capacity(length, room) }
+}
+
+pub fn Mirror.append(edit self, number: Natural, offset: Natural, length: Natural) {
+  claim succeeds == (old self).allows(number, offset, length)
+  claim if fails reason { (old self).bears_out(reason, number, offset, length) }
+  claim if fails { self == old self }
+  claim if succeeds { @zones[number].pointer == offset + length }
+  claim if succeeds { @zones[number].state != :finished }
+  claim @differs_only_at(old self, number)
+  claim never panics
+
+  // Nothing that was written is overwritten, and nothing spills into another zone.
+  claim if succeeds { (old @zones)[number].pointer <= offset }
+  claim if succeeds {
+    number * @geometry.zone_size <= offset and offset + length < (number + 1) * @geometry.zone_size
+  }
+
+  @check_append(number, offset, length)
+  if length == 0 { return }  // An empty zone stays empty.
+
+  pointer = offset + length
+  state: State = if pointer == @geometry.limit(number) { :full } else { :open }
+  @zones[number] = Zone { state, pointer }
+}
+
+pub fn Mirror.finish(edit self, number: Natural) {
+  claim succeeds == (number < @zones.size)
+  claim if fails { self == old self }
+  claim if succeeds {
+    @zones[number] == Zone { ..(old @zones)[number], state: :finished }
+  }
+
+  claim @differs_only_at(old self, number)
+  claim never panics
+
+  @check_exists(number)
+  @zones[number].state = :finished
+}
+
+pub fn Mirror.reset(edit self, number: Natural) {
+  claim succeeds == (number < @zones.size)
+  claim if fails { self == old self }
+  claim if succeeds {
+    @zones[number].state == :empty and @zones[number].pointer == number * @geometry.zone_size
+  }
+
+  claim @differs_only_at(old self, number)
+  claim never panics
+
+  @check_exists(number)
+  @zones[number] = empty_zone(@geometry, number)
+}

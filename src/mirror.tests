@@ -1,0 +1,57 @@
+// Three zones of eight blocks, four of which are writable. Zone 1 is written from 4096 to 6144.
+fn small_mirror() -> Mirror { Mirror(Geometry(3, 4096, 2048, 512)) }
+
+test "appends take a zone from empty through open to full" {
+  var mirror = small_mirror()
+  expect mirror.zone(1) == Zone { state: :empty, pointer: 4096 }
+  mirror.append(1, 4096, 1536)
+  expect mirror.zone(1) == Zone { state: :open, pointer: 5632 }
+  mirror.append(1, 5632, 512)
+  expect mirror.zone(1) == Zone { state: :full, pointer: 6144 }
+}
+
+test "each mistake has its own reason" {
+  var mirror = small_mirror()
+  mirror.append(1, 4096, 512)
+  expect mirror.append(3, 12288, 512) fails :no_such_zone(3)
+  expect mirror.append(1, 4609, 512) fails :misaligned_offset(4609, 512)
+  expect mirror.append(1, 4096, 512) fails :behind_pointer(4096, 4608)
+  expect mirror.append(1, 5120, 512) fails :ahead_of_pointer(5120, 4608)
+  expect mirror.append(1, 4608, 100) fails :misaligned_length(100, 512)
+  expect mirror.append(1, 4608, 2048) fails :past_capacity(2048, 1536)
+  expect mirror.finish(3) fails :no_such_zone(3)
+  expect mirror.reset(3) fails :no_such_zone(3)
+}
+
+test "a full zone takes nothing until it's reset" {
+  var mirror = small_mirror()
+  mirror.append(1, 4096, 2048)
+  expect mirror.append(1, each(4096, 6144), each(0, 512)) fails :zone_full
+  mirror.reset(1)
+  expect mirror.zone(1) == Zone { state: :empty, pointer: 4096 }
+  mirror.append(1, 4096, 512)
+}
+
+test "a finished zone keeps its pointer, and takes nothing until it's reset" {
+  var mirror = small_mirror()
+  written = each(0, 512, 2048)
+  mirror.append(1, 4096, written)
+  mirror.finish(1)
+  mirror.finish(1)
+  expect mirror.zone(1) == Zone { state: :finished, pointer: 4096 + written }
+  expect mirror.append(1, 4096 + written, each(0, 512)) fails :zone_finished
+  mirror.reset(1)
+  mirror.append(1, 4096, 512)
+}
+
+test "an append of no bytes changes nothing" {
+  var mirror = small_mirror()
+  mirror.append(1, 4096, 0)
+  expect mirror == small_mirror()
+}
+
+test "a huge length doesn't overflow" {
+  var mirror = small_mirror()
+  huge = Int.max_value() - 511
+  expect mirror.append(1, 4096, huge) fails :past_capacity(huge, 2048)
+}
