@@ -4,15 +4,16 @@
 pub type Natural = Int where it >= 0
 pub type Positive = Int where it >= 1
 
-pub type Geometry {
-  pub readonly zone_count: Positive,
-  pub readonly zone_size: Positive,
-  pub readonly capacity: Positive,
-  pub readonly block_size: Positive,
+pub data Geometry {
+  zone_count: Positive,
+  zone_size: Positive,
+  capacity: Positive,
+  block_size: Positive,
 }
-  claim @capacity < @zone_size
-  claim @zone_size % @block_size == 0 and @capacity % @block_size == 0
-  claim @zone_count * @zone_size <= Int.max_value()
+  where capacity < zone_size,
+    zone_size % block_size == 0,
+    capacity % block_size == 0,
+    zone_count.checked_mul(zone_size) is not none
 
 pub table Problem     | message: LogLine {
   capacity_too_large  | "the capacity must be smaller than the zone size"

@@ -1,0 +1,3 @@
+module zonetrack
+
+go 1.22

@@ -1,0 +1,60 @@
+// These tests call the real Go library, with no mirror in front of it.
+import sim
+import tasks
+
+fn small_geometry() -> Geometry { Geometry(3, 4096, 2048, 512) }
+
+test "the device follows appends, finishes and resets" {
+  var device = Device.open(small_geometry())
+  device.append(0, 0, 2048)
+  device.append(1, 4096, 512)
+  device.append(2, 8192, 0)
+  expect device.report(small_geometry()) == [
+    Zone { state: :full, pointer: 2048 },
+    Zone { state: :open, pointer: 4608 },
+    Zone { state: :empty, pointer: 8192 },
+  ]
+
+  device.reset(0)
+  device.finish(1)
+  expect device.report(small_geometry())[..2]
+    == [Zone { state: :empty, pointer: 0 }, Zone { state: :finished, pointer: 4608 }]
+}
+
+test "the device answers each mistake with a bare status, and changes nothing" {
+  var device = Device.open(small_geometry())
+  device.append(0, 0, 2048)
+  device.finish(2)
+  before = device.report(small_geometry())
+
+  expect device.append(1, 4096, each(100, -512)) fails glue.LibraryError { message: "status 0x02" }
+  expect device.append(1, 4096, 2560) fails glue.LibraryError { message: "status 0xb8" }
+  expect device.append(0, 2048, 512) fails glue.LibraryError { message: "status 0xb9" }
+  expect device.append(2, 8192, 512) fails glue.LibraryError { message: "status 0xb9" }
+  expect device.append(1, 4608, 512) fails glue.LibraryError { message: "status 0xbc" }
+  expect device.append(3, 12288, 512) fails glue.LibraryError { message: "status 0x80" }
+  expect device.finish(-1) fails glue.LibraryError { message: "status 0x80" }
+  expect device.reset(3) fails glue.LibraryError { message: "status 0x80" }
+  expect device.report(small_geometry()) == before
+}
+
+fn report_with_first_zone_full(believed: Geometry) -> List<Zone> {
+  var device = Device.open(small_geometry())
+  device.append(0, 0, 2048)
+  device.report(believed)
+}
+
+// The device's pointers look wild to a caller that believes in another geometry.
+test "a report with a pointer outside its zone's capacity, or a missing zone, is stopped" {
+  sim.allow_panics(1)
+  expect tasks.isolated(() => report_with_first_zone_full(small_geometry())).size == 3
+
+  past_capacity = Geometry(3, 4096, 1536, 512)
+  before_start = Geometry(3, 4608, 2048, 512)
+  zone_missing = Geometry(4, 4096, 2048, 512)
+  believed = each(past_capacity, before_start, zone_missing)
+  expect tasks.isolated(() => report_with_first_zone_full(believed)) fails tasks.StopReport {
+    reason: :panic,
+    ..,
+  }
+}

@@ -1,0 +1,68 @@
+// A device together with its mirror. Every change goes through the mirror's rules first.
+import ./device { Device, Devices }
+import ./geometry { Geometry, Natural }
+import ./mirror { Mirror, Rejection, Zone }
+
+// A change fails with a Rejection if the mirror refuses it, and the tracker can go on. If the
+// device refuses it, that's a glue.LibraryError, and the mirror is no longer to be trusted.
+pub type Tracker { pub readonly mirror: Mirror, device: Device }
+
+pub data Difference { number: Int, mirrored: Zone, reported: Zone }
+
+pub fn Tracker.open(geometry: Geometry) -> Tracker {
+  Tracker { mirror: Mirror(geometry), device: Device.open(geometry) }
+}
+
+pub fn Tracker.append(edit self, number: Natural, offset: Natural, length: Natural) {
+  claim before Devices.append(_, sent_zone, sent_offset, sent_length) {
+    (old @mirror).allows(number, offset, length)
+      and sent_zone == number
+      and sent_offset == offset
+      and sent_length == length
+  }
+
+  claim Devices.append.calls.size
+    == if (old @mirror).allows(number, offset, length) { 1 } else { 0 }
+
+  @mirror.append(number, offset, length)
+  @device.append(number, offset, length)
+}
+
+pub fn Tracker.finish(edit self, number: Natural) {
+  claim before Devices.finish(_, sent_zone) { sent_zone == number }
+  claim Devices.finish.calls.size == if number < @mirror.zones.size { 1 } else { 0 }
+
+  @mirror.finish(number)
+  @device.finish(number)
+}
+
+pub fn Tracker.reset(edit self, number: Natural) {
+  claim before Devices.reset(_, sent_zone) { sent_zone == number }
+  claim Devices.reset.calls.size == if number < @mirror.zones.size { 1 } else { 0 }
+
+  @mirror.reset(number)
+  @device.reset(number)
+}
+
+// Asks the device about every zone, since a faulty one may move a zone that nobody touched.
+pub fn Tracker.compare(self) -> List<Difference> {
+  claim last Devices.report returned reported and result.is_empty() == (reported == @mirror.zones)
+
+  differences(@mirror.zones, @device.report(@mirror.geometry))
+}
+
+fn differences(mirrored: [Zone], reported: [Zone]) -> List<Difference> {
+  require mirrored.size == reported.size
+  claim result.is_empty() == (mirrored == reported)
+
+  var found = List<Difference>()
+  for number, zone in mirrored {
+    invariant found.is_empty() == every done in 0..number { mirrored[done] == reported[done] }
+
+    if zone != reported[number] {
+      found.push(Difference { number, mirrored: zone, reported: reported[number] })
+    }
+  }
+
+  found
+}

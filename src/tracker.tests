@@ -1,0 +1,60 @@
+// These tests use the real Go device, apart from the answers that they set.
+import glue
+
+fn small_tracker() -> Tracker { Tracker.open(Geometry(3, 4096, 2048, 512)) }
+
+test "a zone's reset reaches the device before its next append" {
+  var tracker = small_tracker()
+  tracker.finish(0)
+  tracker.finish(1)
+  expect tracker.append(1, 4096, 512) fails Rejection.zone_finished
+
+  tracker.reset(0)
+  tracker.append(0, 0, 512)
+  expect tracker.append(1, 4096, 512) fails Rejection.zone_finished
+  tracker.reset(1)
+  tracker.append(1, 4096, 512)
+
+  expect Devices.append.calls.size == 2
+  expect before Devices.append(_, written) { Devices.reset(zone: written) returned _ }
+  expect tracker.compare().is_empty()
+}
+
+test "a rejected command never reaches the device" {
+  var tracker = small_tracker()
+  expect tracker.append(0, 512, 512) fails Rejection.ahead_of_pointer(512, 0)
+  expect tracker.finish(3) fails Rejection.no_such_zone(3)
+  expect tracker.reset(3) fails Rejection.no_such_zone(3)
+
+  expect Devices.append never called
+  expect Devices.finish never called
+  expect Devices.reset never called
+}
+
+test "a write or a finish that the device drops shows in the comparison" {
+  var tracker = small_tracker()
+  Devices.append.answer_next(())
+  Devices.finish.answer_next(())
+  tracker.append(0, 0, 512)
+  tracker.append(1, 4096, 512)
+  tracker.finish(2)
+
+  expect tracker.compare() == [
+    Difference {
+      number: 0,
+      mirrored: Zone { state: :open, pointer: 512 },
+      reported: Zone { state: :empty, pointer: 0 },
+    },
+    Difference {
+      number: 2,
+      mirrored: Zone { state: :finished, pointer: 8192 },
+      reported: Zone { state: :empty, pointer: 8192 },
+    },
+  ]
+}
+
+test "the device's refusal is passed on" {
+  var tracker = small_tracker()
+  Devices.append.answer_next(glue.LibraryError { message: "status 0xbc" })
+  expect tracker.append(0, 0, 512) fails glue.LibraryError { message: "status 0xbc" }
+}

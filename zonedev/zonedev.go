@@ -1,0 +1,114 @@
+// Package zonedev simulates the write rules of a zoned storage device. It keeps each zone's write
+// pointer and condition, but no data. Like a real device, it answers a mistake with a bare status.
+package zonedev
+
+import "fmt"
+
+// Status is why a command was refused. The numbers are those of NVMe's zoned namespaces.
+type Status uint8
+
+const (
+	InvalidField  Status = 0x02
+	OutOfRange    Status = 0x80
+	BoundaryError Status = 0xb8
+	ZoneIsFull    Status = 0xb9
+	InvalidWrite  Status = 0xbc
+)
+
+func (s Status) Error() string { return fmt.Sprintf("status 0x%02x", uint8(s)) }
+
+type Condition uint8
+
+const (
+	Empty Condition = iota
+	Open
+	Full
+	Finished
+)
+
+// Config gives a device's shape, in bytes. BlockSize must divide ZoneSize and Capacity.
+type Config struct {
+	ZoneCount, ZoneSize, Capacity, BlockSize int
+}
+
+type zone struct {
+	writtenBlocks int
+	condition     Condition
+}
+
+// A Device may be read by several goroutines at once, but a change needs it to itself.
+type Device struct {
+	config Config
+	zones  []zone
+}
+
+// New returns a device whose zones are all empty.
+func New(config Config) *Device {
+	return &Device{config: config, zones: make([]zone, config.ZoneCount)}
+}
+
+func (d *Device) ZoneCount() int { return len(d.zones) }
+
+// Describe returns a zone's condition, and its write pointer in bytes from the device's start.
+// The zone must exist.
+func (d *Device) Describe(number int) (Condition, int) {
+	z := d.zones[number]
+	return z.condition, number*d.config.ZoneSize + z.writtenBlocks*d.config.BlockSize
+}
+
+// Append writes length bytes at offset, which must be the zone's write pointer.
+func (d *Device) Append(number, offset, length int) error {
+	z, err := d.find(number)
+	if err != nil {
+		return err
+	}
+
+	condition, pointer := d.Describe(number)
+	blocks := length / d.config.BlockSize
+	freeBlocks := d.config.Capacity/d.config.BlockSize - z.writtenBlocks
+	switch {
+	case length < 0 || length%d.config.BlockSize != 0:
+		return InvalidField
+	case condition == Full || condition == Finished:
+		return ZoneIsFull
+	case offset != pointer:
+		return InvalidWrite
+	case blocks > freeBlocks:
+		return BoundaryError
+	}
+
+	z.writtenBlocks += blocks
+	if blocks == freeBlocks {
+		z.condition = Full
+	} else if blocks > 0 {
+		z.condition = Open
+	}
+	return nil
+}
+
+// Finish closes a zone to appends, and leaves its write pointer where it is.
+func (d *Device) Finish(number int) error {
+	z, err := d.find(number)
+	if err != nil {
+		return err
+	}
+	z.condition = Finished
+	return nil
+}
+
+// Reset makes a zone empty.
+func (d *Device) Reset(number int) error {
+	z, err := d.find(number)
+	if err != nil {
+		return err
+	}
+	*z = zone{condition: Empty}
+	return nil
+}
+
+func (d *Device) find(number int) (*zone, error) {
+	if number < 0 || number >= len(d.zones) {
+		return nil, OutOfRange
+	}
+	return &d.zones[number], nil
+}
