@@ -1,0 +1,74 @@
+// The lines that the developer's program sends, and the replies that it gets.
+import ./geometry { Natural }
+import ./mirror { Rejection, Zone }
+import ./tracker { Difference }
+
+pub type Command =
+  | append(zone: Natural, offset: Natural, length: Natural)
+  | finish(zone: Natural)
+  | reset(zone: Natural)
+  | end_batch
+
+pub table BadCommand | message: Str {
+  unknown            | "expected append, finish, reset or end"
+  append_usage       | "expected append ZONE OFFSET LENGTH"
+  finish_usage       | "expected finish ZONE"
+  reset_usage        | "expected reset ZONE"
+  end_usage          | "expected nothing after end"
+  bad_number         | "expected a decimal number from 0 to 9223372036854775807"
+}
+
+// Returns none for a blank line.
+pub fn parse(line: [u8]) -> Command? {
+  match line.utf8_lossy().words().list() {
+    [] => none
+    ["append", zone, offset, length] => :append(number(zone), number(offset), number(length))
+    ["finish", zone] => :finish(number(zone))
+    ["reset", zone] => :reset(number(zone))
+    ["end"] => :end_batch
+    ["append", ..] => fail BadCommand.append_usage
+    ["finish", ..] => fail BadCommand.finish_usage
+    ["reset", ..] => fail BadCommand.reset_usage
+    ["end", ..] => fail BadCommand.end_usage
+    else => fail BadCommand.unknown
+  }
+}
+
+fn number(word: Str) -> Natural {
+  digits = word.parse_digits(10) else fail BadCommand.bad_number
+  Natural.of(digits) else fail BadCommand.bad_number
+}
+
+pub fn accepted(zone_number: Int, zone: Zone) -> Text {
+  "ok zone={zone_number} state={zone.state.name} pointer={zone.pointer}"
+}
+
+// Programs match on the word before the colon, so those words mustn't change.
+pub fn rejected(reason: Rejection) -> Text {
+  "rejected " + match reason {
+    :no_such_zone(zone_count) => "no-such-zone: the zones are 0 to {zone_count - 1}"
+    :zone_finished => "zone-finished: reset the zone before appending to it"
+    :zone_full => "zone-full: reset the zone before appending to it"
+    :misaligned_offset(offset, block_size) =>
+      "misaligned-offset: offset {offset} isn't a multiple of the block size {block_size}"
+    :behind_pointer(offset, pointer) =>
+      "behind-pointer: offset {offset} is before the write pointer {pointer}"
+    :ahead_of_pointer(offset, pointer) =>
+      "ahead-of-pointer: offset {offset} is after the write pointer {pointer}"
+    :misaligned_length(length, block_size) =>
+      "misaligned-length: length {length} isn't a multiple of the block size {block_size}"
+    :past_capacity(length, room) =>
+      "past-capacity: length {length} is more than the {room} bytes left in the zone"
+  }
+}
+
+pub fn unreadable(problem: BadCommand) -> Text { "rejected bad-command: {problem.message}" }
+
+pub fn matched(batch: Int) -> Text { "matched batch={batch}" }
+
+pub fn mismatched(batch: Int, difference: Difference) -> Text {
+  Difference { number: zone, mirrored, reported } = difference
+  "mismatch batch={batch} zone={zone}"
+    + " mirror-state={mirrored.state.name} mirror-pointer={mirrored.pointer}"
+    + " device-state={reported.state.name} device-pointer={reported.pointer}"
+}

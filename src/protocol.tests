@@ -1,0 +1,43 @@
+expect parse("append 1 4096 512") == :append(1, 4096, 512)
+expect parse(" \tfinish   02 ") == :finish(2)
+expect parse("reset 9223372036854775807") == :reset(Int.max_value())
+expect parse("end") == :end_batch
+expect parse("") is none and parse(" \t") is none
+
+expect parse("write 1 0 512") fails :unknown
+expect parse("APPEND 1 0 512") fails :unknown
+expect parse([0xff, ' ', '1']) fails :unknown
+expect parse("append 1 4096") fails :append_usage
+expect parse("append 1 4096 512 512") fails :append_usage
+expect parse("finish") fails :finish_usage
+expect parse("reset 1 2") fails :reset_usage
+expect parse("end 1") fails :end_usage
+
+test "a number is decimal digits that fit in 63 bits" {
+  word = each("-512", "+512", "0x200", "4k", "1.0", "9223372036854775808", "18446744073709552128")
+  expect parse("append 0 0 {word}") fails :bad_number
+  expect parse("append 0 {word} 0") fails :bad_number
+  expect parse("reset {word}") fails :bad_number
+}
+
+test "any append reads back" (zone: Natural, offset: Natural, length: Natural) {
+  expect parse("append {zone} {offset} {length}") == :append(zone, offset, length)
+}
+
+expect accepted(1, Zone { state: :open, pointer: 4608 }) == "ok zone=1 state=open pointer=4608"
+
+test "a rejection gives the numbers that broke the rule" {
+  expect rejected(:no_such_zone(3)) == "rejected no-such-zone: the zones are 0 to 2"
+  expect rejected(:zone_finished) == "rejected zone-finished: reset the zone before appending to it"
+  expect rejected(:zone_full) == "rejected zone-full: reset the zone before appending to it"
+  expect rejected(:misaligned_offset(7, 512))
+    == "rejected misaligned-offset: offset 7 isn't a multiple of the block size 512"
+  expect rejected(:behind_pointer(0, 512))
+    == "rejected behind-pointer: offset 0 is before the write pointer 512"
+  expect rejected(:ahead_of_pointer(1024, 512))
+    == "rejected ahead-of-pointer: offset 1024 is after the write pointer 512"
+  expect rejected(:misaligned_length(100, 512))
+    == "rejected misaligned-length: length 100 isn't a multiple of the block size 512"
+  expect rejected(:past_capacity(1024, 512))
+    == "rejected past-capacity: length 1024 is more than the 512 bytes left in the zone"
+}
