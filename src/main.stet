@@ -1,11 +1,24 @@
 // zonetrack --zones N --zone-size BYTES --capacity BYTES [--block-size BYTES]
+//
+// Reads commands from standard input, and answers each one on standard output.
 import cli
 import io
+import ./device { Devices }
 import ./geometry { Geometry, Positive }
+import ./session { DeviceFault, Session }
+import ./tracker { Tracker }
 
+// No change reaches the device without passing the mirror's rules.
+claim never uses Devices.append except [Tracker.append]
+claim never uses Devices.finish except [Tracker.finish]
+claim never uses Devices.reset except [Tracker.reset]
+
+const exit_rejected: u8 = 1
 const exit_bad_usage: u8 = 2
+const exit_device_fault: u8 = 3
 
-// Checks appends, finishes and resets on their way to a simulated zoned device.
+// Checks commands on their way to a simulated zoned device. Standard input has one on each line:
+// "append ZONE OFFSET LENGTH", "finish ZONE", "reset ZONE", or "end" to end a batch.
 data Options {
   zones: Positive,              // how many zones the device has
   zone_size: Positive,          // the distance from one zone's start to the next
@@ -19,6 +32,23 @@ Options is cli.Cli {
   block_size as "--block-size BYTES"
 }
 
+fn track(geometry: Geometry) -> u8 {
+  var session = Session.open(geometry)
+  Console.print("ready {geometry}")
+  io.each_stdin_line(line => session.answer(line))
+  session.close()
+
+  if session.has_rejected { exit_rejected } else { 0 }
+}
+
+fn describe(fault: DeviceFault) -> LogLine {
+  match fault {
+    :refused(line_number, status) =>
+      "the device refused line {line_number}, which the mirror accepted: {status}"
+    :mismatch(batch) => "the device differs from the mirror after batch {batch}"
+  }
+}
+
 fn main() -> u8 {
   options = cli.read<Options>("zonetrack") catch e { return cli.report(e) }
   geometry = Geometry(
@@ -27,6 +57,10 @@ fn main() -> u8 {
     return io.report(exit_bad_usage, "zonetrack: {problem.message}")
   }
 
-  Console.print("ready {geometry}")
-  0
+  track(geometry) catch failure {
+    match failure {
+      DeviceFault(fault) => io.report(exit_device_fault, "zonetrack: {describe(fault)}")
+      io.Error(error) => io.report(exit_bad_usage, "zonetrack: {error}")
+    }
+  }
 }

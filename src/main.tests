@@ -25,3 +25,46 @@ test "an impossible geometry is refused" with scenarios {
     expect run_command("--zones 1 --zone-size 8192 --capacity 4096 --block-size 0").exit_code == 2
   })
 }
+
+test "a log store's mistakes are rejected, and the session goes on" with scenarios {
+  input = """
+    append 0 0 1024
+    append 0 0 512
+    append 0 1024 1536
+    append 0 1024 1024
+    end
+
+    finish 1
+    append 1 4096 512
+    erase 1
+    reset 1
+    append 1 4096 512
+    """
+  replies = """
+    ok zone=0 state=open pointer=1024
+    rejected behind-pointer: offset 0 is before the write pointer 1024
+    rejected past-capacity: length 1536 is more than the 1024 bytes left in the zone
+    ok zone=0 state=full pointer=2048
+    matched batch=1
+    ok zone=1 state=finished pointer=4096
+    rejected zone-finished: reset the zone before appending to it
+    rejected bad-command: expected append, finish, reset or end
+    ok zone=1 state=empty pointer=4096
+    ok zone=1 state=open pointer=4608
+    matched batch=2
+    """
+  with_tool(() => {
+    expect run_command(small, input: input)
+      == CommandResult { exit_code: 1, stdout: "{ready}{replies}\n" }
+  })
+}
+
+test "the end of the input ends a batch only if one has begun" with scenarios {
+  one_batch = CommandResult { stdout: "{ready}ok zone=0 state=empty pointer=0\nmatched batch=1\n" }
+  with_tool(() => {
+    expect run_command(small, input: "reset 0") == one_batch
+    expect run_command(small, input: "reset 0\r\nend\r\n\r\n") == one_batch
+    expect run_command(small, input: "end\nend\n").stdout
+      == "{ready}matched batch=1\nmatched batch=2\n"
+  })
+}
