@@ -1,5 +1,8 @@
 // These tests run the real main on a simulated machine.
+import glue
+import system { FakeEnv, FakeLog, FakeStdin, FakeStdout }
 import server/scenarios { CommandResult, run_command }
+import ./mirror { Zone }
 
 const small = "--zones 3 --zone-size 4096 --capacity 2048 --block-size 512"
 const ready = "ready zones=3 zone-size=4096 capacity=2048 block-size=512\n"
@@ -67,4 +70,51 @@ test "the end of the input ends a batch only if one has begun" with scenarios {
     expect run_command(small, input: "end\nend\n").stdout
       == "{ready}matched batch=1\nmatched batch=2\n"
   })
+}
+
+// Calls main directly, so that a test can set the device's answers.
+fn run_small(input: Str) -> CommandResult {
+  var env = FakeEnv.new(), log = FakeLog.new(), output = FakeStdout.new()
+  env.arguments = small.words().map(word => "{word}")
+  exit_code = with Env = edit env,
+      Log = edit log,
+      Stdout, Console = edit output,
+      Stdin = FakeStdin { input: copy input.bytes } {
+    main()
+  }
+
+  CommandResult { exit_code, stdout: output.out.utf8_lossy(), stderr: log.lines.join("\n") }
+}
+
+test "a mismatch names each zone that differs, and ends the session" {
+  Devices.report.answer_next([
+    Zone { state: :empty, pointer: 0 },
+    Zone { state: :empty, pointer: 4096 },
+    Zone { state: :full, pointer: 10240 },
+  ])
+  replies = """
+    ok zone=0 state=open pointer=512
+    mismatch batch=1 zone=0 mirror-state=open mirror-pointer=512 device-state=empty device-pointer=0
+    mismatch batch=1 zone=2 mirror-state=empty mirror-pointer=8192 device-state=full device-pointer=10240
+    """
+
+  // The batch ends with the input, or with an `end` that has more after it.
+  expect run_small("append 0 0 512\n" + each("", "end\nreset 0\n")) == CommandResult {
+    exit_code: 3,
+    stdout: "{ready}{replies}\n",
+    stderr: "zonetrack: the device differs from the mirror after batch 1",
+  }
+
+  expect Devices.reset never called
+}
+
+test "a command that the device refuses gets no ok, and ends the session" {
+  Devices.append.answer_next(glue.LibraryError { message: "status 0xbc" })
+  expect run_small("\nappend 0 0 512\nreset 0\n") == CommandResult {
+    exit_code: 3,
+    stdout: ready,
+    stderr: "zonetrack: the device refused line 2, which the mirror accepted: \"status 0xbc\"",
+  }
+
+  expect Devices.reset never called
 }
