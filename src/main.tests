@@ -118,3 +118,84 @@ test "a command that the device refuses gets no ok, and ends the session" {
 
   expect Devices.reset never called
 }
+
+// The model below is written from SPEC.md and README.md, and calls none of the program's code.
+// Zone 3 doesn't exist. An append is aimed relative to the pointer, so that many are accepted.
+type ZoneNumber = Int where 0 <= it <= 3
+type HalfBlocks = Int where 0 <= it <= 10
+
+type Step =
+  | write_blocks(ZoneNumber, blocks: ZoneNumber)
+  | write_at_pointer(ZoneNumber, length: HalfBlocks)
+  | write_anywhere(ZoneNumber, offset: HalfBlocks, length: HalfBlocks)
+  | finish(ZoneNumber)
+  | reset(ZoneNumber)
+  | end
+
+type Model { written: [Int; 4] = [0; 4], is_finished: [Bool; 4] = [false; 4], batches: Int = 0 }
+
+fn Model.pointer(self, zone: ZoneNumber) -> Int { zone * 4096 + @written[zone] }
+
+fn Model.reply(self, zone: ZoneNumber) -> Text {
+  if zone == 3 { return "rejected no-such-zone" }
+  var state = "open"
+  if @written[zone] == 0 { state = "empty" }
+  if @written[zone] == 2048 { state = "full" }
+  if @is_finished[zone] { state = "finished" }
+  "ok zone={zone} state={state} pointer={@pointer(zone)}"
+}
+
+fn Model.append(edit self, zone: ZoneNumber, offset: Int, length: Int) -> (Text, Text) {
+  line = "append {zone} {offset} {length}"
+  for (is_broken, reason) in [
+    (zone == 3, "no-such-zone"),
+    (@is_finished[zone], "zone-finished"),
+    (@written[zone] == 2048, "zone-full"),
+    (offset % 512 != 0, "misaligned-offset"),
+    (offset < @pointer(zone), "behind-pointer"),
+    (offset > @pointer(zone), "ahead-of-pointer"),
+    (length % 512 != 0, "misaligned-length"),
+    (@written[zone] + length > 2048, "past-capacity"),
+  ] {
+    if is_broken { return (line, "rejected {reason}") }
+  }
+
+  @written[zone] += length
+  (line, @reply(zone))
+}
+
+// Returns the line to send, and its reply up to any colon.
+fn Model.take_step(edit self, step: Step) -> (Text, Text) {
+  match step {
+    :write_blocks(zone, blocks) => @append(zone, @pointer(zone), (blocks + 1) * 512)
+    :write_at_pointer(zone, length) => @append(zone, @pointer(zone), length * 256)
+    :write_anywhere(zone, offset, length) => @append(zone, zone * 4096 + offset * 256, length * 256)
+    :finish(zone) => {
+      @is_finished[zone] = true
+      ("finish {zone}", @reply(zone))
+    }
+    :reset(zone) => {
+      @is_finished[zone] = false
+      @written[zone] = 0
+      ("reset {zone}", @reply(zone))
+    }
+    :end => {
+      @batches += 1
+      ("end", "matched batch={@batches}")
+    }
+  }
+}
+
+test "the command and the real device agree with a plain model" (steps: List<Step>) {
+  var model = Model {}, input = "", expected = "{ready}"
+  for step in steps + [Step.end] {
+    (line, reply) = model.take_step(step)
+    input.add("{line}\n")
+    expected.add("{reply}\n")
+  }
+
+  outcome = run_small(input)
+  expect outcome.stdout.lines().map(line => line.cut(':').0) == expected.lines()
+  expect outcome.exit_code == if expected.contains("rejected") { 1 } else { 0 }
+  expect outcome.stderr == ""
+}
