@@ -1,0 +1,36 @@
+#!/bin/sh
+# Runs the built program on a device as large as a real drive, and on the largest offsets.
+set -eu
+
+# 100,000 zones of 256 MiB. Each is filled by two appends, in batches of 1,000 zones.
+awk 'BEGIN {
+  size = 256 * 2^20; half = 96 * 2^20
+  printf "ready zones=100000 zone-size=%d capacity=%d block-size=4096\n", size, 2 * half > "expected"
+  for (zone = 0; zone < 100000; zone++) {
+    start = zone * size
+    printf "append %d %.0f %d\nappend %d %.0f %d\n", zone, start, half, zone, start + half, half
+    printf "ok zone=%d state=open pointer=%.0f\n", zone, start + half > "expected"
+    printf "ok zone=%d state=full pointer=%.0f\n", zone, start + 2 * half > "expected"
+    if (zone % 1000 == 999) {
+      print "end"
+      printf "matched batch=%d\n", ++batch > "expected"
+    }
+  }
+}' > commands
+"$PROGRAM" --zones 100000 --zone-size 268435456 --capacity 201326592 < commands > replies
+cmp expected replies
+
+# Two zones of 2^62 - 1 bytes, so that an offset plus a length would overflow.
+code=0
+"$PROGRAM" --zones 2 --zone-size 4611686018427387903 --capacity 4611686018427387902 --block-size 1 \
+  > replies <<END || code=$?
+append 1 4611686018427387903 9223372036854775807
+append 1 4611686018427387903 4611686018427387902
+END
+[ "$code" = 1 ] || { echo "expected exit code 1, but got $code"; exit 1; }
+diff - replies <<END
+ready zones=2 zone-size=4611686018427387903 capacity=4611686018427387902 block-size=1
+rejected past-capacity: length 9223372036854775807 is more than the 4611686018427387902 bytes left in the zone
+ok zone=1 state=full pointer=9223372036854775805
+matched batch=1
+END
