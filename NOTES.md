@@ -19,3 +19,13 @@
 5. A rejected command changes nothing, never reaches the device, and tells me a reason that's true.
 6. Each accepted command reaches the device once, in the order that I sent it.
 7. If the device and the mirror differ at the end of a batch, I'm told.
+
+## Other rules
+- Any zone can be finished or reset, whatever its state, and doing either twice is harmless.
+- Any number of zones may be open at once.
+- A blank line gets no reply, and doesn't begin a batch. A rejected line does begin one.
+- Commands are lower case, and their numbers are unsigned decimals below 2^63.
+- The device must be smaller than 2^63 bytes. Only memory limits the number of zones, and running out
+  of it ends the program.
+- If the device refuses a command that the mirror accepted, that command gets no reply. The device's
+  status goes to standard error, with the line's number.
