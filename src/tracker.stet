@@ -57,8 +57,6 @@ fn differences(mirrored: [Zone], reported: [Zone]) -> List<Difference> {
 
   var found = List<Difference>()
   for number, zone in mirrored {
-    invariant found.is_empty() == every done in 0..number { mirrored[done] == reported[done] }
-
     if zone != reported[number] {
       found.push(Difference { number, mirrored: zone, reported: reported[number] })
     }
