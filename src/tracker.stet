@@ -23,6 +23,8 @@ pub fn Tracker.append(edit self, number: Natural, offset: Natural, length: Natur
 
   claim Devices.append.calls.size
     == if (old @mirror).allows(number, offset, length) { 1 } else { 0 }
+  claim never uses Devices except [Devices.append]
+  claim if succeeds { @mirror.zones[number].pointer == offset + length }
 
   @mirror.append(number, offset, length)
   @device.append(number, offset, length)
@@ -31,6 +33,8 @@ pub fn Tracker.append(edit self, number: Natural, offset: Natural, length: Natur
 pub fn Tracker.finish(edit self, number: Natural) {
   claim before Devices.finish(_, sent_zone) { sent_zone == number }
   claim Devices.finish.calls.size == if number < @mirror.zones.size { 1 } else { 0 }
+  claim never uses Devices except [Devices.finish]
+  claim if succeeds { @mirror.zones[number].state == :finished }
 
   @mirror.finish(number)
   @device.finish(number)
@@ -39,6 +43,8 @@ pub fn Tracker.finish(edit self, number: Natural) {
 pub fn Tracker.reset(edit self, number: Natural) {
   claim before Devices.reset(_, sent_zone) { sent_zone == number }
   claim Devices.reset.calls.size == if number < @mirror.zones.size { 1 } else { 0 }
+  claim never uses Devices except [Devices.reset]
+  claim if succeeds { @mirror.zones[number].state == :empty }
 
   @mirror.reset(number)
   @device.reset(number)
