@@ -109,14 +109,19 @@ test "a mismatch names each zone that differs, and ends the session" {
 }
 
 test "a command that the device refuses gets no ok, and ends the session" {
-  Devices.append.answer_next(glue.LibraryError { message: "status 0xbc" })
-  expect run_small("\nappend 0 0 512\nreset 0\n") == CommandResult {
+  refusal = glue.LibraryError { message: "status 0xbc" }
+  command = each("append 0 0 512", "finish 0", "reset 0")
+  if command.starts_with("append") { Devices.append.answer_next(refusal) }
+  if command.starts_with("finish") { Devices.finish.answer_next(refusal) }
+  if command.starts_with("reset") { Devices.reset.answer_next(refusal) }
+
+  expect run_small("\n{command}\nreset 1\n") == CommandResult {
     exit_code: 3,
     stdout: ready,
     stderr: "zonetrack: the device refused line 2, which the mirror accepted: \"status 0xbc\"",
   }
 
-  expect Devices.reset never called
+  expect Devices.reset(zone: 1) never called
 }
 
 // The model below is written from SPEC.md and README.md, and calls none of the program's code.

@@ -40,8 +40,14 @@ pub spec fn Mirror.allows(self, number: Int, offset: Int, length: Int) -> Bool {
 }
 
 // Whether everything that a rejection says is true of this append.
-spec fn Mirror.bears_out(self, reason: Rejection, number: Int, offset: Int, length: Int) -> Bool {
-  if not (0 <= number < @zones.size) { return reason is :no_such_zone(n) and n == @zones.size }
+pub spec fn Mirror.bears_out(
+  self,
+  reason: Rejection,
+  number: Int,
+  offset: Int,
+  length: Int,
+) -> Bool {
+  if not (0 <= number < @zones.size) { return @bears_out_missing(reason, number) }
   zone = @zones[number]
   block = @geometry.block_size
   left = number * @geometry.zone_size + @geometry.capacity - zone.pointer
@@ -58,7 +64,12 @@ spec fn Mirror.bears_out(self, reason: Rejection, number: Int, offset: Int, leng
   }
 }
 
-spec fn Mirror.differs_only_at(self, before: Mirror, number: Int) -> Bool {
+// Whether the zone doesn't exist, and the rejection says so with the true number of zones.
+pub spec fn Mirror.bears_out_missing(self, reason: Rejection, number: Int) -> Bool {
+  not (0 <= number < @zones.size) and reason is :no_such_zone(count) and count == @zones.size
+}
+
+pub spec fn Mirror.differs_only_at(self, before: Mirror, number: Int) -> Bool {
   @geometry == before.geometry
     and @zones.size == before.zones.size
     and every other in 0..@zones.size { other == number or @zones[other] == before.zones[other] }

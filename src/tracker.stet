@@ -10,6 +10,10 @@ pub type Tracker { pub readonly mirror: Mirror, device: Device }
 pub data Difference { number: Int, mirrored: Zone, reported: Zone }
 
 pub fn Tracker.open(geometry: Geometry) -> Tracker {
+  claim result.mirror.geometry == geometry
+  claim every zone in result.mirror.zones { zone.state == :empty }
+  claim before Devices.open(shape) { shape == geometry }
+
   Tracker { mirror: Mirror(geometry), device: Device.open(geometry) }
 }
 
@@ -24,7 +28,16 @@ pub fn Tracker.append(edit self, number: Natural, offset: Natural, length: Natur
   claim Devices.append.calls.size
     == if (old @mirror).allows(number, offset, length) { 1 } else { 0 }
   claim never uses Devices except [Devices.append]
+  claim succeeds == (Devices.append returned _)
+
+  claim (fails Rejection(_)) == not (old @mirror).allows(number, offset, length)
+  claim if fails Rejection(reason) {
+    (old @mirror).bears_out(reason, number, offset, length) and @mirror == old @mirror
+  }
+
   claim if succeeds { @mirror.zones[number].pointer == offset + length }
+  claim if succeeds { @mirror.zones[number].state != :finished }
+  claim @mirror.differs_only_at(old @mirror, number)
 
   @mirror.append(number, offset, length)
   @device.append(number, offset, length)
@@ -34,7 +47,18 @@ pub fn Tracker.finish(edit self, number: Natural) {
   claim before Devices.finish(_, sent_zone) { sent_zone == number }
   claim Devices.finish.calls.size == if number < @mirror.zones.size { 1 } else { 0 }
   claim never uses Devices except [Devices.finish]
-  claim if succeeds { @mirror.zones[number].state == :finished }
+  claim succeeds == (Devices.finish returned _)
+
+  claim (fails Rejection(_)) == (number >= @mirror.zones.size)
+  claim if fails Rejection(reason) {
+    @mirror.bears_out_missing(reason, number) and @mirror == old @mirror
+  }
+
+  claim if succeeds {
+    @mirror.zones[number] == Zone { ..(old @mirror.zones)[number], state: :finished }
+  }
+
+  claim @mirror.differs_only_at(old @mirror, number)
 
   @mirror.finish(number)
   @device.finish(number)
@@ -44,7 +68,19 @@ pub fn Tracker.reset(edit self, number: Natural) {
   claim before Devices.reset(_, sent_zone) { sent_zone == number }
   claim Devices.reset.calls.size == if number < @mirror.zones.size { 1 } else { 0 }
   claim never uses Devices except [Devices.reset]
-  claim if succeeds { @mirror.zones[number].state == :empty }
+  claim succeeds == (Devices.reset returned _)
+
+  claim (fails Rejection(_)) == (number >= @mirror.zones.size)
+  claim if fails Rejection(reason) {
+    @mirror.bears_out_missing(reason, number) and @mirror == old @mirror
+  }
+
+  claim if succeeds {
+    @mirror.zones[number].state == :empty
+      and @mirror.zones[number].pointer == number * @mirror.geometry.zone_size
+  }
+
+  claim @mirror.differs_only_at(old @mirror, number)
 
   @mirror.reset(number)
   @device.reset(number)

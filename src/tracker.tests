@@ -56,5 +56,9 @@ test "a write or a finish that the device drops shows in the comparison" {
 test "the device's refusal is passed on" {
   var tracker = small_tracker()
   Devices.append.answer_next(glue.LibraryError { message: "status 0xbc" })
+  Devices.finish.answer_next(glue.LibraryError { message: "status 0x80" })
+  Devices.reset.answer_next(glue.LibraryError { message: "status 0x02" })
   expect tracker.append(0, 0, 512) fails glue.LibraryError { message: "status 0xbc" }
+  expect tracker.finish(1) fails glue.LibraryError { message: "status 0x80" }
+  expect tracker.reset(2) fails glue.LibraryError { message: "status 0x02" }
 }
