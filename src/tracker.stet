@@ -88,14 +88,31 @@ pub fn Tracker.reset(edit self, number: Natural) {
 
 // Asks the device about every zone, since a faulty one may move a zone that nobody touched.
 pub fn Tracker.compare(self) -> List<Difference> {
+  claim before Devices.report(_, geometry) { geometry == @mirror.geometry }
   claim last Devices.report returned reported and result.is_empty() == (reported == @mirror.zones)
+  claim last Devices.report returned reported and lists_differences(result, @mirror.zones, reported)
 
   differences(@mirror.zones, @device.report(@mirror.geometry))
+}
+
+// Whether `found` has every zone that differs and no other, once each and in order, with both of
+// its values.
+pub spec fn lists_differences(found: [Difference], mirrored: [Zone], reported: [Zone]) -> Bool {
+  mirrored.size == reported.size
+    and every difference in found {
+      0 <= difference.number < mirrored.size
+        and difference.mirrored == mirrored[difference.number]
+        and difference.reported == reported[difference.number]
+        and difference.mirrored != difference.reported
+    }
+    and found.map(difference => difference.number)
+      == range_list(0, mirrored.size).filter(number => mirrored[number] != reported[number])
 }
 
 fn differences(mirrored: [Zone], reported: [Zone]) -> List<Difference> {
   require mirrored.size == reported.size
   claim result.is_empty() == (mirrored == reported)
+  claim lists_differences(result, mirrored, reported)
 
   var found = List<Difference>()
   for number, zone in mirrored {
