@@ -33,6 +33,10 @@ Options is cli.Cli {
 }
 
 fn track(geometry: Geometry) -> u8 {
+  // The last batch is ended after the last line, and nothing is answered after a device's fault.
+  claim if succeeds { Session.close returned _ and Session.answer never failed }
+  claim before Session.answer { Session.answer never failed and Session.close never called }
+
   var session = Session.open(geometry)
   Console.print("ready {geometry}")
   io.each_stdin_line(line => session.answer(line))

@@ -72,6 +72,14 @@ test "the end of the input ends a batch only if one has begun" with scenarios {
   })
 }
 
+test "a last batch that has only a rejected line is still compared" with scenarios {
+  line = each("erase 1", "reset 3", "append 0 512 512")
+  with_tool(() => {
+    expect run_command(small, input: line).stdout.ends_with("\nmatched batch=1\n")
+    expect run_command(small, input: "end\n{line}\n").stdout.ends_with("\nmatched batch=2\n")
+  })
+}
+
 // Calls main directly, so that a test can set the device's answers.
 fn run_small(input: Str) -> CommandResult {
   var env = FakeEnv.new(), log = FakeLog.new(), output = FakeStdout.new()
@@ -106,6 +114,22 @@ test "a mismatch names each zone that differs, and ends the session" {
   }
 
   expect Devices.reset never called
+}
+
+test "a mismatch is found in a later batch, whatever came before it" {
+  untouched = [0, 4096, 8192].map(start => Zone { state: :empty, pointer: start })
+  var moved = copy untouched
+  moved[1] = Zone { state: :open, pointer: 4608 }
+  Devices.report.answer_next(untouched)
+  Devices.report.answer_next(moved)
+
+  first_batch = each("", "reset 0\n", "reset 3\n", "erase 1\n")
+  second_batch = each("end\n", "reset 0\n", "reset 3\n", "erase 1\n")
+  outcome = run_small("{first_batch}end\n{second_batch}")
+  expect outcome.exit_code == 3
+  expect outcome.stdout.lines().last()
+    == "mismatch batch=2 zone=1 mirror-state=empty mirror-pointer=4096 device-state=open device-pointer=4608"
+  expect outcome.stderr == "zonetrack: the device differs from the mirror after batch 2"
 }
 
 test "a command that the device refuses gets no ok, and ends the session" {

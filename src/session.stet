@@ -1,5 +1,6 @@
 // One run of the tool: answers each line, and compares the mirror with the device after each batch.
 import glue
+import ./device { Devices }
 import ./geometry { Geometry }
 import ./mirror { Rejection }
 import ./protocol { Command }
@@ -16,9 +17,34 @@ pub type Session {
 // These end the session, since a mirror that the device contradicts would give false answers.
 pub type DeviceFault = refused(line_number: Int, status: Text) | mismatch(batch: Int)
 
+// The device was asked, and the session goes on only if it equals the mirror. Then the one reply is
+// `matched`. Otherwise there's a `mismatch` for each zone that differs, and nothing else.
+spec fn Session.has_compared(self, goes_on: Bool) -> Bool {
+  replies = Console.print.calls.map(call => call.args.t)
+
+  last Devices.report returned reported
+    and goes_on == (reported == @tracker.mirror.zones)
+    and last Tracker.compare returned differences
+    and tracker.lists_differences(differences, @tracker.mirror.zones, reported)
+    and if goes_on {
+      replies == [protocol.matched(@batches_ended)]
+    } else {
+      replies == differences.map(difference => protocol.mismatched(@batches_ended, difference))
+    }
+}
+
 pub fn Session.open(geometry: Geometry) -> Session { Session { tracker: Tracker.open(geometry) } }
 
 pub fn Session.answer(edit self, line: [u8]) {
+  // `end` always compares. Any other line but a blank one, even a bad one, leaves a batch begun.
+  claim if protocol.parse(line) returns some(:end_batch) {
+    @has_compared(succeeds) and not @is_in_batch
+  } else if protocol.parse(line) returns none {
+    @is_in_batch == old @is_in_batch
+  } else {
+    @is_in_batch
+  }
+
   @line_number += 1
   parsed = protocol.parse(line) catch problem { return @reject(protocol.unreadable(problem)) }
   command = parsed else return
@@ -34,10 +60,21 @@ pub fn Session.answer(edit self, line: [u8]) {
 
 // The end of the input also ends a batch, so that no change goes uncompared.
 pub fn Session.close(edit self) {
+  claim if old @is_in_batch {
+    @has_compared(succeeds)
+  } else {
+    succeeds and Console.print never called
+  }
+
   if @is_in_batch { @end_batch() }
 }
 
 fn Session.run(edit self, command: Command) {
+  claim @is_in_batch == (command != :end_batch)
+  claim if command == :end_batch {
+    @has_compared(succeeds) and (succeeds or fails DeviceFault(_))
+  }
+
   @is_in_batch = true
   changed = match command {
     :append(zone, offset, length) => {
@@ -65,11 +102,17 @@ fn Session.reject(edit self, reply: Str) {
 }
 
 fn Session.end_batch(edit self) {
+  claim @has_compared(succeeds)
+  claim @tracker.mirror == old @tracker.mirror
+
   @is_in_batch = false
   @batches_ended += 1
 
   differences = @tracker.compare()
-  for difference in differences {
+  for at, difference in differences {
+    invariant Console.print.calls.map(call => call.args.t)
+      == differences[..at].map(shown => protocol.mismatched(@batches_ended, shown))
+
     Console.print(protocol.mismatched(@batches_ended, difference))
   }
 
