@@ -13,6 +13,11 @@ claim never uses Devices.append except [Tracker.append]
 claim never uses Devices.finish except [Tracker.finish]
 claim never uses Devices.reset except [Tracker.reset]
 
+// Nothing is changed unless a line asks for it.
+claim never uses Tracker.append except [Session.answer]
+claim never uses Tracker.finish except [Session.answer]
+claim never uses Tracker.reset except [Session.answer]
+
 const exit_rejected: u8 = 1
 const exit_bad_usage: u8 = 2
 const exit_device_fault: u8 = 3

@@ -1,8 +1,8 @@
 // One run of the tool: answers each line, and compares the mirror with the device after each batch.
 import glue
 import ./device { Devices }
-import ./geometry { Geometry }
-import ./mirror { Rejection }
+import ./geometry { Geometry, Natural }
+import ./mirror { Mirror, Rejection }
 import ./protocol { Command }
 import ./tracker { Tracker }
 
@@ -17,25 +17,92 @@ pub type Session {
 // These end the session, since a mirror that the device contradicts would give false answers.
 pub type DeviceFault = refused(line_number: Int, status: Text) | mismatch(batch: Int)
 
+// The spec functions below are terms for the claims on `answer` and `close`.
+spec fn replies() -> [Text] { Console.print.calls.map(call => call.args.t) }
+
+spec fn changes_sent() -> Int {
+  Devices.append.calls.size + Devices.finish.calls.size + Devices.reset.calls.size
+}
+
+spec fn has_device_refused() -> Bool {
+  Devices.append failed _ or Devices.finish failed _ or Devices.reset failed _
+}
+
+// Whether the command is a change that the mirror's rules allow.
+spec fn is_allowed(command: Command, before: Mirror) -> Bool {
+  match command {
+    :append(zone, offset, length) => before.allows(zone, offset, length)
+    :finish(zone) | :reset(zone) => zone < before.zones.size
+    :end_batch => false
+  }
+}
+
+spec fn is_rejected(line: [u8], before: Mirror) -> Bool {
+  protocol.parse(line) fails
+    or protocol.parse(line) returns some(command)
+      and command != :end_batch
+      and not is_allowed(command, before)
+}
+
+spec fn is_true_reason(reason: Rejection, command: Command, before: Mirror) -> Bool {
+  match command {
+    :append(zone, offset, length) => before.bears_out(reason, zone, offset, length)
+    :finish(zone) | :reset(zone) => before.bears_out_missing(reason, zone)
+    :end_batch => false
+  }
+}
+
+// The device took the change, the mirror shows it in that zone alone, and the one reply is `ok`.
+spec fn Session.has_carried_out(self, command: Command, before: Mirror) -> Bool {
+  match command {
+    :append(zone, offset, length) => Devices.append returned _
+      and @has_confirmed(zone, before)
+      and @tracker.mirror.zones[zone].pointer == offset + length
+      and @tracker.mirror.zones[zone].state != :finished
+    :finish(zone) => Devices.finish returned _
+      and @has_confirmed(zone, before)
+      and @tracker.mirror.zones[zone].pointer == before.zones[zone].pointer
+      and @tracker.mirror.zones[zone].state == :finished
+    :reset(zone) => Devices.reset returned _
+      and @has_confirmed(zone, before)
+      and @tracker.mirror.zones[zone].pointer == zone * before.geometry.zone_size
+      and @tracker.mirror.zones[zone].state == :empty
+    :end_batch => false
+  }
+}
+
+spec fn Session.has_confirmed(self, zone: Natural, before: Mirror) -> Bool {
+  zone < before.zones.size
+    and @tracker.mirror.differs_only_at(before, zone)
+    and replies() == [protocol.accepted(zone, @tracker.mirror.zones[zone])]
+}
+
 // The device was asked, and the session goes on only if it equals the mirror. Then the one reply is
 // `matched`. Otherwise there's a `mismatch` for each zone that differs, and nothing else.
 spec fn Session.has_compared(self, goes_on: Bool) -> Bool {
-  replies = Console.print.calls.map(call => call.args.t)
-
   last Devices.report returned reported
     and goes_on == (reported == @tracker.mirror.zones)
     and last Tracker.compare returned differences
     and tracker.lists_differences(differences, @tracker.mirror.zones, reported)
     and if goes_on {
-      replies == [protocol.matched(@batches_ended)]
+      replies() == [protocol.matched(@batches_ended)]
     } else {
-      replies == differences.map(difference => protocol.mismatched(@batches_ended, difference))
+      replies() == differences.map(difference => protocol.mismatched(@batches_ended, difference))
     }
 }
 
-pub fn Session.open(geometry: Geometry) -> Session { Session { tracker: Tracker.open(geometry) } }
+pub fn Session.open(geometry: Geometry) -> Session {
+  claim result.tracker.mirror.geometry == geometry
+  claim every zone in result.tracker.mirror.zones { zone.state == :empty }
+  claim not result.is_in_batch and not result.has_rejected and result.batches_ended == 0
+
+  Session { tracker: Tracker.open(geometry) }
+}
 
 pub fn Session.answer(edit self, line: [u8]) {
+  spec before = old @tracker.mirror
+  spec is_change = protocol.parse(line) returns some(command) and is_allowed(command, before)
+
   // `end` always compares. Any other line but a blank one, even a bad one, leaves a batch begun.
   claim if protocol.parse(line) returns some(:end_batch) {
     @has_compared(succeeds) and not @is_in_batch
@@ -44,6 +111,43 @@ pub fn Session.answer(edit self, line: [u8]) {
   } else {
     @is_in_batch
   }
+
+  // The device gets the line's own command, once, and only if the mirror's rules allow it.
+  claim changes_sent() == if is_change { 1 } else { 0 }
+  claim before Devices.append(_, zone, offset, length) {
+    protocol.parse(line) returns some(command) and command == :append(zone, offset, length)
+  }
+
+  claim before Devices.finish(_, zone) {
+    protocol.parse(line) returns some(command) and command == :finish(zone)
+  }
+
+  claim before Devices.reset(_, zone) {
+    protocol.parse(line) returns some(command) and command == :reset(zone)
+  }
+
+  claim if not is_change { @tracker.mirror == before }
+
+  // Each line gets the reply that it's owed, and no other.
+  claim if protocol.parse(line) returns none { succeeds and Console.print never called }
+  claim if protocol.parse(line) fails problem {
+    succeeds and replies() == [protocol.unreadable(problem)]
+  }
+
+  claim if protocol.parse(line) returns some(command) and command != :end_batch {
+    if not is_allowed(command, before) {
+      succeeds
+        and any Session.run failed Rejection(reason) {
+          is_true_reason(reason, command, before) and replies() == [protocol.rejected(reason)]
+        }
+    } else if succeeds {
+      @has_carried_out(command, before)
+    } else {
+      has_device_refused() and Console.print never called
+    }
+  }
+
+  claim @has_rejected == (old @has_rejected or is_rejected(line, before))
 
   @line_number += 1
   parsed = protocol.parse(line) catch problem { return @reject(protocol.unreadable(problem)) }
@@ -65,6 +169,8 @@ pub fn Session.close(edit self) {
   } else {
     succeeds and Console.print never called
   }
+
+  claim @tracker.mirror == old @tracker.mirror and @has_rejected == old @has_rejected
 
   if @is_in_batch { @end_batch() }
 }
@@ -110,7 +216,7 @@ fn Session.end_batch(edit self) {
 
   differences = @tracker.compare()
   for at, difference in differences {
-    invariant Console.print.calls.map(call => call.args.t)
+    invariant replies()
       == differences[..at].map(shown => protocol.mismatched(@batches_ended, shown))
 
     Console.print(protocol.mismatched(@batches_ended, difference))
