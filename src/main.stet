@@ -42,6 +42,15 @@ fn track(geometry: Geometry) -> u8 {
   claim if succeeds { Session.close returned _ and Session.answer never failed }
   claim before Session.answer { Session.answer never failed and Session.close never called }
 
+  // An error in reading isn't mistaken for the end of the input.
+  claim if succeeds { io.each_stdin_line never failed }
+
+  claim if succeeds {
+    any Session.close(closed) returned _ {
+      result == if closed.has_rejected { 1 } else { 0 }
+    }
+  }
+
   var session = Session.open(geometry)
   Console.print("ready {geometry}")
   io.each_stdin_line(line => session.answer(line))
@@ -59,6 +68,15 @@ fn describe(fault: DeviceFault) -> LogLine {
 }
 
 fn main() -> u8 {
+  // README.md's exit codes, as numbers, so that a slip in a constant shows too.
+  claim every track returned code { result == code }
+  claim every track failed failure {
+    result == match failure {
+      DeviceFault(_) => 3
+      io.Error(_) => 2
+    }
+  }
+
   options = cli.read<Options>("zonetrack") catch e { return cli.report(e) }
   geometry = Geometry(
     options.zones, options.zone_size, options.capacity, options.block_size,

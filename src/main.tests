@@ -148,6 +148,18 @@ test "a command that the device refuses gets no ok, and ends the session" {
   expect Devices.reset(zone: 1) never called
 }
 
+test "input that can't be read ends the session with 2" {
+  replied = each("", "ok zone=0 state=empty pointer=0\n")
+  if not replied.is_empty() { Stdin.read.answer_next(:ok(copy "reset 0\n".bytes)) }
+  Stdin.read.answer_next(:failed(:denied))
+
+  expect run_small("reset 1\n") == CommandResult {
+    exit_code: 2,
+    stdout: "{ready}{replied}",
+    stderr: "zonetrack: \"standard input\": access is denied",
+  }
+}
+
 // The model below is written from SPEC.md and README.md, and calls none of the program's code.
 // Zone 3 doesn't exist. An append is aimed relative to the pointer, so that many are accepted.
 type ZoneNumber = Int where 0 <= it <= 3
