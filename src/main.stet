@@ -3,6 +3,7 @@
 // Reads commands from standard input, and answers each one on standard output.
 import cli
 import io
+import system { Stdout }
 import ./device { Devices }
 import ./geometry { Geometry, Positive }
 import ./session { DeviceFault, Session }
@@ -21,6 +22,7 @@ claim never uses Tracker.reset except [Session.answer]
 const exit_rejected: u8 = 1
 const exit_bad_usage: u8 = 2
 const exit_device_fault: u8 = 3
+const exit_lost_output: u8 = 101
 
 // Checks commands on their way to a simulated zoned device. Standard input has one on each line:
 // "append ZONE OFFSET LENGTH", "finish ZONE", "reset ZONE", or "end" to end a batch.
@@ -46,6 +48,10 @@ fn track(geometry: Geometry) -> u8 {
   claim if succeeds { io.each_stdin_line never failed }
 
   claim if succeeds {
+    Stdout.flush called and (result == 101) == (Stdout.flush returned :failed(_))
+  }
+
+  claim if succeeds and result != 101 {
     any Session.close(closed) returned _ {
       result == if closed.has_rejected { 1 } else { 0 }
     }
@@ -55,6 +61,11 @@ fn track(geometry: Geometry) -> u8 {
   Console.print("ready {geometry}")
   io.each_stdin_line(line => session.answer(line))
   session.close()
+
+  // The runtime only reports lost output if main returns 0, so a rejection would hide it.
+  if Stdout.flush() is :failed(_) {
+    return io.report(exit_lost_output, "zonetrack: couldn't write its standard output")
+  }
 
   if session.has_rejected { exit_rejected } else { 0 }
 }

@@ -14,6 +14,7 @@ check() {
 
 check 2 "it's a folder" 'small < . > replies'
 check 101 "couldn't write its standard output" 'echo "reset 0" | small > /dev/full'
+check 101 "couldn't write its standard output" 'echo "reset 3" | small > /dev/full'
 
 # No machine can address this many zones, so the program stops before it has used any memory.
 check 102 'ran out of memory' \
