@@ -3,6 +3,7 @@ import glue
 import system { FakeEnv, FakeLog, FakeStdin, FakeStdout }
 import server/scenarios { CommandResult, run_command }
 import ./mirror { Zone }
+import ./model { Model, Shape, Step }
 
 const small = "--zones 3 --zone-size 4096 --capacity 2048 --block-size 512"
 const ready = "ready zones=3 zone-size=4096 capacity=2048 block-size=512\n"
@@ -81,9 +82,9 @@ test "a last batch that has only a rejected line is still compared" with scenari
 }
 
 // Calls main directly, so that a test can set the device's answers.
-fn run_small(input: Str) -> CommandResult {
+fn run_with(options: Str, input: Str) -> CommandResult {
   var env = FakeEnv.new(), log = FakeLog.new(), output = FakeStdout.new()
-  env.arguments = small.words().map(word => "{word}")
+  env.arguments = options.words().map(word => "{word}")
   exit_code = with Env = edit env,
       Log = edit log,
       Stdout, Console = edit output,
@@ -93,6 +94,8 @@ fn run_small(input: Str) -> CommandResult {
 
   CommandResult { exit_code, stdout: output.out.utf8_lossy(), stderr: log.lines.join("\n") }
 }
+
+fn run_small(input: Str) -> CommandResult { run_with(small, input) }
 
 test "a mismatch names each zone that differs, and ends the session" {
   Devices.report.answer_next([
@@ -160,83 +163,26 @@ test "input that can't be read ends the session with 2" {
   }
 }
 
-// The model below is written from SPEC.md and README.md, and calls none of the program's code.
-// Zone 3 doesn't exist. An append is aimed relative to the pointer, so that many are accepted.
-type ZoneNumber = Int where 0 <= it <= 3
-type HalfBlocks = Int where 0 <= it <= 10
+// The changes that the device has been sent, in order, written as commands.
+fn sent_to_device() -> List<Text> {
+  appends = Devices.append.calls.map(call => {
+    (call.start_index, "append {call.args.zone} {call.args.offset} {call.args.length}")
+  })
 
-type Step =
-  | write_blocks(ZoneNumber, blocks: ZoneNumber)
-  | write_at_pointer(ZoneNumber, length: HalfBlocks)
-  | write_anywhere(ZoneNumber, offset: HalfBlocks, length: HalfBlocks)
-  | finish(ZoneNumber)
-  | reset(ZoneNumber)
-  | end
-
-type Model { written: [Int; 4] = [0; 4], is_finished: [Bool; 4] = [false; 4], batches: Int = 0 }
-
-fn Model.pointer(self, zone: ZoneNumber) -> Int { zone * 4096 + @written[zone] }
-
-fn Model.reply(self, zone: ZoneNumber) -> Text {
-  if zone == 3 { return "rejected no-such-zone" }
-  var state = "open"
-  if @written[zone] == 0 { state = "empty" }
-  if @written[zone] == 2048 { state = "full" }
-  if @is_finished[zone] { state = "finished" }
-  "ok zone={zone} state={state} pointer={@pointer(zone)}"
+  finishes = Devices.finish.calls.map(call => (call.start_index, "finish {call.args.zone}"))
+  resets = Devices.reset.calls.map(call => (call.start_index, "reset {call.args.zone}"))
+  (appends + finishes + resets).sorted_by(sent => sent.0).map(sent => sent.1)
 }
 
-fn Model.append(edit self, zone: ZoneNumber, offset: Int, length: Int) -> (Text, Text) {
-  line = "append {zone} {offset} {length}"
-  for (is_broken, reason) in [
-    (zone == 3, "no-such-zone"),
-    (@is_finished[zone], "zone-finished"),
-    (@written[zone] == 2048, "zone-full"),
-    (offset % 512 != 0, "misaligned-offset"),
-    (offset < @pointer(zone), "behind-pointer"),
-    (offset > @pointer(zone), "ahead-of-pointer"),
-    (length % 512 != 0, "misaligned-length"),
-    (@written[zone] + length > 2048, "past-capacity"),
-  ] {
-    if is_broken { return (line, "rejected {reason}") }
-  }
+test "the command and the real device agree with a plain model" (shape: Shape, steps: List<Step>) {
+  var model = Model(shape)
+  for step in steps { model.take_step(step) }
+  model.end_input()
 
-  @written[zone] += length
-  (line, @reply(zone))
-}
-
-// Returns the line to send, and its reply up to any colon.
-fn Model.take_step(edit self, step: Step) -> (Text, Text) {
-  match step {
-    :write_blocks(zone, blocks) => @append(zone, @pointer(zone), (blocks + 1) * 512)
-    :write_at_pointer(zone, length) => @append(zone, @pointer(zone), length * 256)
-    :write_anywhere(zone, offset, length) => @append(zone, zone * 4096 + offset * 256, length * 256)
-    :finish(zone) => {
-      @is_finished[zone] = true
-      ("finish {zone}", @reply(zone))
-    }
-    :reset(zone) => {
-      @is_finished[zone] = false
-      @written[zone] = 0
-      ("reset {zone}", @reply(zone))
-    }
-    :end => {
-      @batches += 1
-      ("end", "matched batch={@batches}")
-    }
-  }
-}
-
-test "the command and the real device agree with a plain model" (steps: List<Step>) {
-  var model = Model {}, input = "", expected = "{ready}"
-  for step in steps + [Step.end] {
-    (line, reply) = model.take_step(step)
-    input.add("{line}\n")
-    expected.add("{reply}\n")
-  }
-
-  outcome = run_small(input)
-  expect outcome.stdout.lines().map(line => line.cut(':').0) == expected.lines()
-  expect outcome.exit_code == if expected.contains("rejected") { 1 } else { 0 }
+  outcome = run_with(model.options(), model.input)
+  expect outcome.stdout.lines().map(line => "{line.cut(':').0}") == model.replies
+  expect outcome.exit_code == if model.has_rejected { 1 } else { 0 }
   expect outcome.stderr == ""
+  expect sent_to_device() == model.accepted
+  expect Devices.report.calls.size == model.batches
 }

@@ -1,0 +1,187 @@
+// A plain model of the whole command, for main.tests. It's written from SPEC.md, README.md and
+// NOTES.md, and calls none of the program's code.
+
+pub table ZoneCount | value: Int {
+  one               | 1
+  two               | 2
+  three             | 3
+  many              | 1500
+}
+
+pub table BlockSize | value: Int {
+  byte              | 1
+  odd               | 3
+  sector            | 512
+  page              | 4096
+  huge              | 1 << 48
+}
+
+pub type Blocks = Int where 1 <= it <= 4
+pub type HalfBlocks = Int where 0 <= it <= 10
+
+// A zone is its capacity and then a gap that can't be written.
+pub data Shape { zone_count: ZoneCount, block_size: BlockSize, capacity: Blocks, gap: Blocks }
+
+// With so few zones to choose from, steps often name the same one.
+pub type Target = first | second | last | past_last
+
+pub table BadLine | text: Str {
+  unknown         | "erase 0"
+  upper_case      | "RESET 0"
+  too_few_words   | "append 0 0"
+  too_many_words  | "finish 0 0"
+  negative        | "reset -1"
+  too_large       | "reset 9223372036854775808"
+  end_with_more   | "end 1"
+}
+
+pub table BlankLine | text: Str {
+  empty             | ""
+  spaces            | " \t "
+  carriage_return   | "\r"
+}
+
+// Most appends are aimed relative to the pointer, so that many are accepted.
+pub type Step =
+  | write_blocks(Target, Blocks)
+  | write_at_pointer(Target, length: HalfBlocks)
+  | write_anywhere(Target, offset: HalfBlocks, length: HalfBlocks)
+  | write_at_other_pointer(Target, other: Target)
+  | finish(Target)
+  | reset(Target)
+  | end
+  | bad(BadLine)
+  | blank(BlankLine)
+
+pub type Model {
+  zone_count: Int,
+  zone_size: Int,
+  capacity: Int,
+  block_size: Int,
+  written: Map<Int, Int> = Map(),
+  finished: Set<Int> = Set(),
+  is_in_batch: Bool = false,
+  pub readonly input: Text = "",
+  pub readonly replies: List<Text>,        // each up to any colon
+  pub readonly accepted: List<Text> = [],  // the changes that the device is owed
+  pub readonly batches: Int = 0,
+  pub readonly has_rejected: Bool = false,
+}
+
+pub fn Model.new(shape: Shape) -> Model {
+  zone_count = shape.zone_count.value
+  block_size = shape.block_size.value
+  capacity = shape.capacity * block_size
+  zone_size = capacity + shape.gap * block_size
+  ready =
+    "ready zones={zone_count} zone-size={zone_size} capacity={capacity} block-size={block_size}"
+  Model { zone_count, zone_size, capacity, block_size, replies: [ready] }
+}
+
+pub fn Model.options(self) -> Text {
+  "--zones {@zone_count} --zone-size {@zone_size} --capacity {@capacity} --block-size {@block_size}"
+}
+
+pub fn Model.take_step(edit self, step: Step) {
+  match step {
+    :write_blocks(target, blocks) => {
+      zone = @number(target)
+      @append(zone, @pointer(zone), blocks * @block_size)
+    }
+    :write_at_pointer(target, length) => {
+      zone = @number(target)
+      @append(zone, @pointer(zone), @bytes(length))
+    }
+    :write_anywhere(target, offset, length) => {
+      zone = @number(target)
+      @append(zone, zone * @zone_size + @bytes(offset), @bytes(length))
+    }
+    :write_at_other_pointer(target, other) =>
+      @append(@number(target), @pointer(@number(other)), @block_size)
+    :finish(target) => @finish(@number(target))
+    :reset(target) => @reset(@number(target))
+    :end => {
+      @input.add("end\n")
+      @end_batch()
+    }
+    :bad(line) => @reject(line.text, "bad-command")
+    :blank(line) => @input.add("{line.text}\n")
+  }
+}
+
+pub fn Model.end_input(edit self) {
+  if @is_in_batch { @end_batch() }
+}
+
+fn Model.number(self, target: Target) -> Int {
+  match target {
+    :first => 0
+    :second => 1
+    :last => @zone_count - 1
+    :past_last => @zone_count
+  }
+}
+
+fn Model.bytes(self, half_blocks: HalfBlocks) -> Int { half_blocks * @block_size / 2 }
+
+fn Model.used(self, zone: Int) -> Int { @written.get(zone) else 0 }
+
+fn Model.pointer(self, zone: Int) -> Int { zone * @zone_size + @used(zone) }
+
+fn Model.state(self, zone: Int) -> Text {
+  if @finished.has(zone) { return "finished" }
+  if @used(zone) == @capacity { return "full" }
+  if @used(zone) == 0 { "empty" } else { "open" }
+}
+
+fn Model.append(edit self, zone: Int, offset: Int, length: Int) {
+  line = "append {zone} {offset} {length}"
+  for (is_broken, reason) in [
+    (zone >= @zone_count, "no-such-zone"),
+    (@finished.has(zone), "zone-finished"),
+    (@used(zone) == @capacity, "zone-full"),
+    (offset % @block_size != 0, "misaligned-offset"),
+    (offset < @pointer(zone), "behind-pointer"),
+    (offset > @pointer(zone), "ahead-of-pointer"),
+    (length % @block_size != 0, "misaligned-length"),
+    (@used(zone) + length > @capacity, "past-capacity"),
+  ] {
+    if is_broken { return @reject(line, reason) }
+  }
+
+  @written[zone] = @used(zone) + length
+  @accept(line, zone)
+}
+
+fn Model.finish(edit self, zone: Int) {
+  if zone >= @zone_count { return @reject("finish {zone}", "no-such-zone") }
+  @finished.add(zone)
+  @accept("finish {zone}", zone)
+}
+
+fn Model.reset(edit self, zone: Int) {
+  if zone >= @zone_count { return @reject("reset {zone}", "no-such-zone") }
+  @finished.swap_remove(zone)
+  @written[zone] = 0
+  @accept("reset {zone}", zone)
+}
+
+fn Model.accept(edit self, line: Str, zone: Int) {
+  @input.add("{line}\n")
+  @replies.push("ok zone={zone} state={@state(zone)} pointer={@pointer(zone)}")
+  @accepted.push(line)
+  @is_in_batch = true
+}
+
+fn Model.reject(edit self, line: Str, reason: Str) {
+  @input.add("{line}\n")
+  @replies.push("rejected {reason}")
+  @has_rejected = true
+  @is_in_batch = true
+}
+
+fn Model.end_batch(edit self) {
+  @batches += 1
+  @replies.push("matched batch={@batches}")
+  @is_in_batch = false
+}
