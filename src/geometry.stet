@@ -28,6 +28,21 @@ pub fn Geometry.new(
   capacity: Positive,
   block_size: Positive,
 ) -> Geometry {
+  claim succeeds
+    == (capacity < zone_size
+      and zone_size % block_size == 0
+      and capacity % block_size == 0
+      and zone_count * zone_size <= Int.max_value())
+
+  claim if succeeds {
+    result.zone_count == zone_count
+      and result.zone_size == zone_size
+      and result.capacity == capacity
+      and result.block_size == block_size
+  }
+
+  claim never panics
+
   if capacity >= zone_size { fail Problem.capacity_too_large }
   if zone_size % block_size != 0 { fail Problem.zone_size_unaligned }
   if capacity % block_size != 0 { fail Problem.capacity_unaligned }

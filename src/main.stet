@@ -40,6 +40,8 @@ Options is cli.Cli {
 }
 
 fn track(geometry: Geometry) -> u8 {
+  claim before Session.open(opened) { opened == geometry }
+
   // The last batch is ended after the last line, and nothing is answered after a device's fault.
   claim if succeeds { Session.close returned _ and Session.answer never failed }
   claim before Session.answer { Session.answer never failed and Session.close never called }
@@ -79,6 +81,15 @@ fn describe(fault: DeviceFault) -> LogLine {
 }
 
 fn main() -> u8 {
+  claim before track(shape) {
+    any cli.read<Options> returned asked {
+      shape.zone_count == asked.zones
+        and shape.zone_size == asked.zone_size
+        and shape.capacity == asked.capacity
+        and shape.block_size == asked.block_size
+    }
+  }
+
   // README.md's exit codes, as numbers, so that a slip in a constant shows too.
   claim every track returned code { result == code }
   claim every track failed failure {
