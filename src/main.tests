@@ -97,6 +97,12 @@ fn run_with(options: Str, input: Str) -> CommandResult {
 
 fn run_small(input: Str) -> CommandResult { run_with(small, input) }
 
+test "a line that's longer than one read is answered like any other" {
+  padding = " ".repeat(100_000)
+  expect run_small("append 0{padding}0 512\n")
+    == CommandResult { stdout: "{ready}ok zone=0 state=open pointer=512\nmatched batch=1\n" }
+}
+
 test "a mismatch names each zone that differs, and ends the session" {
   Devices.report.answer_next([
     Zone { state: :empty, pointer: 0 },

@@ -17,11 +17,18 @@ test "a number is decimal digits that fit in 63 bits" {
   word = each("-512", "+512", "0x200", "4k", "1.0", "9223372036854775808", "18446744073709552128")
   expect parse("append 0 0 {word}") fails :bad_number
   expect parse("append 0 {word} 0") fails :bad_number
+  expect parse("append {word} 0 0") fails :bad_number
+  expect parse("finish {word}") fails :bad_number
   expect parse("reset {word}") fails :bad_number
 }
 
 test "any append reads back" (zone: Natural, offset: Natural, length: Natural) {
   expect parse("append {zone} {offset} {length}") == :append(zone, offset, length)
+}
+
+test "any finish or reset reads back" (zone: Natural) {
+  expect parse("finish {zone}") == :finish(zone)
+  expect parse("reset {zone}") == :reset(zone)
 }
 
 expect accepted(1, Zone { state: :open, pointer: 4608 }) == "ok zone=1 state=open pointer=4608"
