@@ -40,13 +40,14 @@ Options is cli.Cli {
 }
 
 fn track(geometry: Geometry) -> u8 {
-  claim before Session.open(opened) { opened == geometry }
+  claim before Session.open(opened) { opened == geometry and Session.open never called }
 
   // The last batch is ended after the last line, and nothing is answered after a device's fault.
   claim if succeeds { Session.close returned _ and Session.answer never failed }
   claim before Session.answer { Session.answer never failed and Session.close never called }
 
-  // An error in reading isn't mistaken for the end of the input.
+  // Neither kind of failure is mistaken for the other, or for the end of the input.
+  claim (fails DeviceFault(_)) == (Session.answer failed _ or Session.close failed _)
   claim if succeeds { io.each_stdin_line never failed }
 
   claim if succeeds {
@@ -88,6 +89,11 @@ fn main() -> u8 {
         and shape.capacity == asked.capacity
         and shape.block_size == asked.block_size
     }
+  }
+
+  claim every cli.read<Options> returned asked {
+    (track called)
+      == (Geometry(asked.zones, asked.zone_size, asked.capacity, asked.block_size) succeeds)
   }
 
   // README.md's exit codes, as numbers, so that a slip in a constant shows too.
