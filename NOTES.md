@@ -29,3 +29,4 @@
   of it ends the program.
 - If the device refuses a command that the mirror accepted, that command gets no reply. The device's
   status goes to standard error, with the line's number.
+- If the input fails partway, the batch that had begun isn't compared. The exit code is 2.
