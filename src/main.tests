@@ -82,25 +82,42 @@ test "a last batch that has only a rejected line is still compared" with scenari
 }
 
 // Calls main directly, so that a test can set the device's answers.
-fn run_with(options: Str, input: Str) -> CommandResult {
+fn run_with(options: Str, input: [u8]) -> CommandResult {
   var env = FakeEnv.new(), log = FakeLog.new(), output = FakeStdout.new()
   env.arguments = options.words().map(word => "{word}")
   exit_code = with Env = edit env,
       Log = edit log,
       Stdout, Console = edit output,
-      Stdin = FakeStdin { input: copy input.bytes } {
+      Stdin = FakeStdin { input: copy input } {
     main()
   }
 
   CommandResult { exit_code, stdout: output.out.utf8_lossy(), stderr: log.lines.join("\n") }
 }
 
-fn run_small(input: Str) -> CommandResult { run_with(small, input) }
+fn run_small(input: [u8]) -> CommandResult { run_with(small, input) }
 
 test "a line that's longer than one read is answered like any other" {
   padding = " ".repeat(100_000)
   expect run_small("append 0{padding}0 512\n")
     == CommandResult { stdout: "{ready}ok zone=0 state=open pointer=512\nmatched batch=1\n" }
+}
+
+// A caller that waits for each reply would hang if a line were passed over.
+test "a line of any bytes gets one reply, unless it's blank" (junk: List<u8>) {
+  // Each byte is tried first on a line, where a comment's mark would be.
+  rest = junk.filter(byte => byte != '\n')
+  var input = List<u8>(), replies = 0
+  for first in 0..256 {
+    if first == '\n' { continue }
+    line = concat([[u8(first)], rest])
+    input.extend(concat([line, "\n"]))
+    if not line.all(byte => byte is ' ' | '\t' | '\r' | 0x0c) { replies += 1 }
+  }
+
+  // The first line is `ready`, and the last ends the batch.
+  printed = run_small(input).stdout.lines()
+  expect printed.size == 1 + replies + 1
 }
 
 test "a mismatch names each zone that differs, and ends the session" {

@@ -31,6 +31,25 @@ test "any finish or reset reads back" (zone: Natural) {
   expect parse("reset {zone}") == :reset(zone)
 }
 
+table Verb | operands: Int | usage: Str {
+  append   | 3             | "append ZONE OFFSET LENGTH"
+  finish   | 1             | "finish ZONE"
+  reset    | 1             | "reset ZONE"
+  end      | 0             | "nothing after end"
+}
+
+test "a command with too few or too many numbers is told its own usage" (numbers: List<Natural>) {
+  verb = each(Verb.all)
+  line = verb.name + numbers.map(operand => " {operand}").join("")
+  parsed = parse(line) catch problem {
+    expect numbers.size != verb.operands
+    expect unreadable(problem) == "rejected bad-command: expected {verb.usage}"
+    return
+  }
+
+  expect numbers.size == verb.operands and parsed is not none
+}
+
 expect accepted(1, Zone { state: :open, pointer: 4608 }) == "ok zone=1 state=open pointer=4608"
 
 test "a rejection gives the numbers that broke the rule" {
