@@ -5,7 +5,7 @@ pub type State = empty | open | full | finished
 pub data Zone { state: State, pointer: Int }
 
 pub type Rejection =
-  | no_such_zone(zone_count: Int)
+  | no_such_zone(zone_count: Natural)
   | zone_finished
   | zone_full
   | misaligned_offset(offset: Int, block_size: Int)

@@ -20,6 +20,9 @@ pub table BadCommand | message: Str {
 
 // Returns none for a blank line.
 pub fn parse(line: [u8]) -> Command? {
+  claim never panics
+  claim terminates
+
   match line.utf8_lossy().words().list() {
     [] => none
     ["append", zone, offset, length] => :append(number(zone), number(offset), number(length))
@@ -45,6 +48,9 @@ pub fn accepted(zone_number: Int, zone: Zone) -> Text {
 
 // Programs match on the word before the colon, so those words mustn't change.
 pub fn rejected(reason: Rejection) -> Text {
+  claim never panics
+  claim terminates
+
   "rejected " + match reason {
     :no_such_zone(zone_count) => "no-such-zone: the zones are 0 to {zone_count - 1}"
     :zone_finished => "zone-finished: reset the zone before appending to it"
