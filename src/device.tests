@@ -58,3 +58,23 @@ test "a report with a pointer outside its zone's capacity, or a missing zone, is
     ..,
   }
 }
+
+// With blocks of one byte, the second zone's pointer can be put anywhere from 10 to 18.
+fn report_after_writing(length: Int, believed: Geometry) -> List<Zone> {
+  var device = Device.open(Geometry(2, 10, 8, 1))
+  device.append(1, 10, length)
+  device.report(believed)
+}
+
+test "a pointer may be at either end of its zone's capacity, but not one byte outside it" {
+  sim.allow_panics(1)
+  believed = Geometry(2, 12, 4, 1)
+  expect report_after_writing(2, believed)[1].pointer == 12
+  expect report_after_writing(6, believed)[1].pointer == 16
+
+  length = each(1, 7)
+  expect tasks.isolated(() => report_after_writing(length, believed)) fails tasks.StopReport {
+    reason: :panic,
+    ..,
+  }
+}
