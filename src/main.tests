@@ -30,6 +30,27 @@ test "an impossible geometry is refused" with scenarios {
   })
 }
 
+test "a refused geometry names the size that's at fault" with scenarios {
+  (options, message) = each(
+    (
+      "--zones 1 --zone-size 9000 --capacity 4096",
+      "the zone size must be a multiple of the block size",
+    ),
+    (
+      "--zones 1 --zone-size 8192 --capacity 4000",
+      "the capacity must be a multiple of the block size",
+    ),
+    (
+      "--zones {1 << 50} --zone-size 8192 --capacity 4096",
+      "the device must be smaller than 2^63 bytes",
+    ),
+  )
+
+  with_tool(() => {
+    expect run_command(options) == CommandResult { exit_code: 2, stderr: "zonetrack: {message}\n" }
+  })
+}
+
 test "a log store's mistakes are rejected, and the session goes on" with scenarios {
   input = """
     append 0 0 1024
@@ -172,6 +193,12 @@ test "a command that the device refuses gets no ok, and ends the session" {
   }
 
   expect Devices.reset(zone: 1) never called
+}
+
+test "a refused command's line number counts every kind of line before it" {
+  Devices.finish.answer_next(glue.LibraryError { message: "status 0x80" })
+  expect run_small("reset 0\nreset 3\nerase 1\n\nend\nfinish 0\n").stderr
+    == "zonetrack: the device refused line 6, which the mirror accepted: \"status 0x80\""
 }
 
 test "input that can't be read ends the session with 2" {
