@@ -9,6 +9,15 @@
   real devices are built that way.
 - **Should an append carry data?** SPEC.md never reads any back, so an append is only a zone, an
   offset and a length, and the device stores no bytes.
+- **Should a batch be compared if the input fails partway?** SPEC.md only says "after each batch".
+  Here that batch never ended, so it isn't compared, though its commands got `ok`. The program says
+  that reading failed, and exits with 2. Comparing first could show a mismatch that's now missed.
+- **Is a last line with no newline a command?** Here it is. So if the sender dies partway through
+  `reset 12`, zone 1 may be reset, with `ok` and exit code 0. Rejecting such a line would prevent
+  that, but would also reject the last line of a file that just lacks its newline.
+- **Should a pointer outside its zone's capacity be a `mismatch`?** SPEC.md suggests a guard, so it's
+  a panic, with exit code 101, that names neither the zone nor the pointer. The device in zonedev/
+  never reports one, but one whose finish moved the pointer to the zone's end would.
 
 ## Rules that must always hold
 1. My append is accepted exactly when its zone is empty or open, it starts at the write pointer, its
@@ -29,4 +38,4 @@
   of it ends the program.
 - If the device refuses a command that the mirror accepted, that command gets no reply. The device's
   status goes to standard error, with the line's number.
-- If the input fails partway, the batch that had begun isn't compared. The exit code is 2.
+- Output that can't be written is only reported once the input ends, unless it's a closed pipe.
