@@ -9,6 +9,7 @@ type Device struct{ simulated *zonedev.Device }
 var states = [...]State{
 	zonedev.Empty:    StateEmpty,
 	zonedev.Open:     StateOpen,
+	zonedev.Closed:   StateClosed,
 	zonedev.Full:     StateFull,
 	zonedev.Finished: StateFinished,
 }
@@ -25,6 +26,10 @@ func DeviceOpen(geometry Geometry) *Device {
 func (d *Device) Append(zone Int, offset Int, length Int) error {
 	return d.simulated.Append(zone, offset, length)
 }
+
+func (d *Device) OpenZone(zone Int) error { return d.simulated.Open(zone) }
+
+func (d *Device) CloseZone(zone Int) error { return d.simulated.Close(zone) }
 
 func (d *Device) Finish(zone Int) error { return d.simulated.Finish(zone) }
 

@@ -9,6 +9,8 @@ pub port Devices {
   Device.open(geometry: Geometry) -> Device
 
   Device.append(edit self, zone: Int, offset: Int, length: Int) fails glue.LibraryError
+  Device.open_zone(edit self, zone: Int) fails glue.LibraryError
+  Device.close_zone(edit self, zone: Int) fails glue.LibraryError
   Device.finish(edit self, zone: Int) fails glue.LibraryError
   Device.reset(edit self, zone: Int) fails glue.LibraryError
 

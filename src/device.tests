@@ -21,6 +21,21 @@ test "the device follows appends, finishes and resets" {
     == [Zone { state: :empty, pointer: 0 }, Zone { state: :finished, pointer: 4608 }]
 }
 
+test "the device follows opens and closes" {
+  var device = Device.open(small_geometry())
+  device.open_zone(0)
+  device.append(1, 4096, 512)
+  device.close_zone(1)
+  device.append(1, 4608, 0)
+  device.open_zone(2)
+  device.close_zone(2)
+  expect device.report(small_geometry()) == [
+    Zone { state: :open, pointer: 0 },
+    Zone { state: :closed, pointer: 4608 },
+    Zone { state: :empty, pointer: 8192 },
+  ]
+}
+
 test "the device answers each mistake with a bare status, and changes nothing" {
   var device = Device.open(small_geometry())
   device.append(0, 0, 2048)
@@ -33,6 +48,10 @@ test "the device answers each mistake with a bare status, and changes nothing" {
   expect device.append(2, 8192, 512) fails glue.LibraryError { message: "status 0xb9" }
   expect device.append(1, 4608, 512) fails glue.LibraryError { message: "status 0xbc" }
   expect device.append(3, 12288, 512) fails glue.LibraryError { message: "status 0x80" }
+  expect device.open_zone(each(0, 2)) fails glue.LibraryError { message: "status 0xbf" }
+  expect device.close_zone(each(0..3)) fails glue.LibraryError { message: "status 0xbf" }
+  expect device.open_zone(3) fails glue.LibraryError { message: "status 0x80" }
+  expect device.close_zone(-1) fails glue.LibraryError { message: "status 0x80" }
   expect device.finish(-1) fails glue.LibraryError { message: "status 0x80" }
   expect device.reset(3) fails glue.LibraryError { message: "status 0x80" }
   expect device.report(small_geometry()) == before

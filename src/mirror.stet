@@ -1,7 +1,8 @@
 // The write pointer and state of every zone, and the rules for changing them.
 import ./geometry { Geometry, Natural }
 
-pub type State = empty | open | full | finished
+// A closed zone is partly written, and has been set aside. An open or closed zone is active.
+pub type State = empty | open | closed | full | finished
 pub data Zone { state: State, pointer: Int }
 
 pub type Rejection =
@@ -13,6 +14,7 @@ pub type Rejection =
   | ahead_of_pointer(offset: Int, pointer: Int)
   | misaligned_length(length: Int, block_size: Int)
   | past_capacity(length: Int, room: Int)
+  | not_open(State)
 
 pub type Mirror { pub readonly geometry: Geometry, pub readonly zones: List<Zone> }
   claim @zones.size == @geometry.zone_count
@@ -24,7 +26,8 @@ pub type Mirror { pub readonly geometry: Geometry, pub readonly zones: List<Zone
 spec fn is_sound(zone: Zone, start: Int, capacity: Int) -> Bool {
   start <= zone.pointer <= start + capacity and match zone.state {
     :empty => zone.pointer == start
-    :open => start < zone.pointer < start + capacity
+    :open => zone.pointer < start + capacity
+    :closed => start < zone.pointer < start + capacity
     :full => zone.pointer == start + capacity
     :finished => true
   }
@@ -33,10 +36,18 @@ spec fn is_sound(zone: Zone, start: Int, capacity: Int) -> Bool {
 // SPEC.md's conditions for an append.
 pub spec fn Mirror.allows(self, number: Int, offset: Int, length: Int) -> Bool {
   0 <= number < @zones.size
-    and @zones[number].state is :empty | :open
+    and @zones[number].state is :empty | :open | :closed
     and offset == @zones[number].pointer
     and length % @geometry.block_size == 0
     and offset + length <= number * @geometry.zone_size + @geometry.capacity
+}
+
+pub spec fn Mirror.allows_open(self, number: Int) -> Bool {
+  0 <= number < @zones.size and @zones[number].state is :empty | :open | :closed
+}
+
+pub spec fn Mirror.allows_close(self, number: Int) -> Bool {
+  0 <= number < @zones.size and @zones[number].state is :open | :closed
 }
 
 // Whether everything that a rejection says is true of this append.
@@ -53,7 +64,7 @@ pub spec fn Mirror.bears_out(
   left = number * @geometry.zone_size + @geometry.capacity - zone.pointer
 
   match reason {
-    :no_such_zone(_) => false
+    :no_such_zone(_) | :not_open(_) => false
     :zone_finished => zone.state == :finished
     :zone_full => zone.state == :full
     :misaligned_offset(at, size) => at == offset and size == block and offset % block != 0
@@ -64,9 +75,62 @@ pub spec fn Mirror.bears_out(
   }
 }
 
+pub spec fn Mirror.bears_out_open(self, reason: Rejection, number: Int) -> Bool {
+  if not (0 <= number < @zones.size) { return @bears_out_missing(reason, number) }
+
+  match reason {
+    :zone_finished => @zones[number].state == :finished
+    :zone_full => @zones[number].state == :full
+    else => false
+  }
+}
+
+pub spec fn Mirror.bears_out_close(self, reason: Rejection, number: Int) -> Bool {
+  if not (0 <= number < @zones.size) { return @bears_out_missing(reason, number) }
+  reason is :not_open(state) and state == @zones[number].state and state != :open
+}
+
 // Whether the zone doesn't exist, and the rejection says so with the true number of zones.
 pub spec fn Mirror.bears_out_missing(self, reason: Rejection, number: Int) -> Bool {
   not (0 <= number < @zones.size) and reason is :no_such_zone(count) and count == @zones.size
+}
+
+// These three say what an accepted change has made of its zone.
+pub spec fn Mirror.shows_append(self, before: Mirror, number: Int, length: Int) -> Bool {
+  if not (0 <= number < @zones.size and number < before.zones.size) { return false }
+  zone = @zones[number]
+  is_filled = zone.pointer == number * @geometry.zone_size + @geometry.capacity
+
+  zone.pointer == before.zones[number].pointer + length
+    and if length == 0 {
+      zone.state == before.zones[number].state
+    } else if is_filled {
+      zone.state == :full
+    } else {
+      zone.state == :open
+    }
+}
+
+pub spec fn Mirror.shows_open(self, before: Mirror, number: Int) -> Bool {
+  if not (0 <= number < @zones.size and number < before.zones.size) { return false }
+  @zones[number].pointer == before.zones[number].pointer and @zones[number].state == :open
+}
+
+pub spec fn Mirror.shows_close(self, before: Mirror, number: Int) -> Bool {
+  if not (0 <= number < @zones.size and number < before.zones.size) { return false }
+  zone = @zones[number]
+  is_written = zone.pointer > number * @geometry.zone_size
+
+  zone.pointer == before.zones[number].pointer
+    and if is_written { zone.state == :closed } else { zone.state == :empty }
+}
+
+// Whether every pointer is where it was, and every full or finished zone still is so.
+spec fn Mirror.keeps_written(self, before: Mirror) -> Bool {
+  @zones.size == before.zones.size and every number, was in before.zones {
+    @zones[number].pointer == was.pointer
+      and if was.state is :full | :finished { @zones[number].state == was.state }
+  }
 }
 
 pub spec fn Mirror.differs_only_at(self, before: Mirror, number: Int) -> Bool {
@@ -95,14 +159,18 @@ pub fn Mirror.zone(self, number: Natural) -> Zone {
   @zones[number]
 }
 
+fn check_writable(state: State) {
+  match state {
+    :finished => fail Rejection.zone_finished
+    :full => fail Rejection.zone_full
+    :empty | :open | :closed => {}
+  }
+}
+
 // Fails with the first rule that an append would break.
 fn Mirror.check_append(self, number: Natural, offset: Natural, length: Natural) {
   zone = @zone(number)
-  match zone.state {
-    :finished => fail Rejection.zone_finished
-    :full => fail Rejection.zone_full
-    :empty | :open => {}
-  }
+  check_writable(zone.state)
 
   block_size = @geometry.block_size
   if offset != zone.pointer {
@@ -121,7 +189,7 @@ pub fn Mirror.append(edit self, number: Natural, offset: Natural, length: Natura
   claim if fails reason { (old self).bears_out(reason, number, offset, length) }
   claim if fails { self == old self }
   claim if succeeds { @zones[number].pointer == offset + length }
-  claim if succeeds { @zones[number].state != :finished }
+  claim if succeeds { @shows_append(old self, number, length) }
   claim @differs_only_at(old self, number)
   claim never panics
 
@@ -132,11 +200,45 @@ pub fn Mirror.append(edit self, number: Natural, offset: Natural, length: Natura
   }
 
   @check_append(number, offset, length)
-  if length == 0 { return }  // An empty zone stays empty.
+  if length == 0 { return }  // An empty or closed zone stays so.
 
   pointer = offset + length
   state: State = if pointer == @geometry.limit(number) { :full } else { :open }
   @zones[number] = Zone { state, pointer }
+}
+
+pub fn Mirror.open_zone(edit self, number: Natural) {
+  claim succeeds == (old self).allows_open(number)
+  claim if fails reason {
+    (old self).bears_out_open(reason, number) and self == old self
+  }
+
+  claim if succeeds { @shows_open(old self, number) }
+  claim @differs_only_at(old self, number)
+  claim @keeps_written(old self)
+  claim never panics
+
+  zone = @zone(number)
+  check_writable(zone.state)
+  @zones[number].state = :open
+}
+
+pub fn Mirror.close_zone(edit self, number: Natural) {
+  claim succeeds == (old self).allows_close(number)
+  claim if fails reason {
+    (old self).bears_out_close(reason, number) and self == old self
+  }
+
+  claim if succeeds { @shows_close(old self, number) }
+  claim @differs_only_at(old self, number)
+  claim @keeps_written(old self)
+  claim never panics
+
+  zone = @zone(number)
+  if zone.state is not :open | :closed { fail Rejection.not_open(zone.state) }
+
+  state: State = if zone.pointer == @geometry.start(number) { :empty } else { :closed }
+  @zones[number].state = state
 }
 
 pub fn Mirror.finish(edit self, number: Natural) {

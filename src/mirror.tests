@@ -55,3 +55,40 @@ test "a huge length doesn't overflow" {
   huge = Int.max_value() - 511
   expect mirror.append(1, 4096, huge) fails :past_capacity(huge, 2048)
 }
+
+test "a zone that's opened and closed with nothing written is empty again" {
+  var mirror = small_mirror()
+  mirror.open_zone(1)
+  mirror.open_zone(1)
+  mirror.append(1, 4096, 0)
+  expect mirror.zone(1) == Zone { state: :open, pointer: 4096 }
+  mirror.close_zone(1)
+  expect mirror == small_mirror()
+}
+
+test "a closed zone keeps its pointer, until an open or some bytes open it again" {
+  var mirror = small_mirror()
+  mirror.append(1, 4096, 512)
+  mirror.close_zone(1)
+  mirror.close_zone(1)
+  mirror.append(1, 4608, 0)
+  expect mirror.append(1, 4096, 512) fails :behind_pointer(4096, 4608)
+  expect mirror.zone(1) == Zone { state: :closed, pointer: 4608 }
+
+  length = each(0, 512)
+  if length == 0 { mirror.open_zone(1) } else { mirror.append(1, 4608, length) }
+  expect mirror.zone(1) == Zone { state: :open, pointer: 4608 + length }
+}
+
+test "a full or finished zone can't be opened, and only an active one can be closed" {
+  var mirror = small_mirror()
+  mirror.append(0, 0, 2048)
+  mirror.finish(1)
+  expect mirror.open_zone(0) fails :zone_full
+  expect mirror.open_zone(1) fails :zone_finished
+  expect mirror.open_zone(3) fails :no_such_zone(3)
+  expect mirror.close_zone(0) fails :not_open(:full)
+  expect mirror.close_zone(1) fails :not_open(:finished)
+  expect mirror.close_zone(2) fails :not_open(:empty)
+  expect mirror.close_zone(3) fails :no_such_zone(3)
+}

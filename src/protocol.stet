@@ -65,6 +65,7 @@ pub fn rejected(reason: Rejection) -> Text {
       "misaligned-length: length {length} isn't a multiple of the block size {block_size}"
     :past_capacity(length, room) =>
       "past-capacity: length {length} is more than the {room} bytes left in the zone"
+    :not_open(state) => "not-open: the zone is {state.name}"
   }
 }
 

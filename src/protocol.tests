@@ -66,4 +66,5 @@ test "a rejection gives the numbers that broke the rule" {
     == "rejected misaligned-length: length 100 isn't a multiple of the block size 512"
   expect rejected(:past_capacity(1024, 512))
     == "rejected past-capacity: length 1024 is more than the 512 bytes left in the zone"
+  expect rejected(:not_open(:finished)) == "rejected not-open: the zone is finished"
 }

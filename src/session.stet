@@ -58,7 +58,7 @@ spec fn Session.has_carried_out(self, command: Command, before: Mirror) -> Bool 
     :append(zone, offset, length) => Devices.append returned _
       and @has_confirmed(zone, before)
       and @tracker.mirror.zones[zone].pointer == offset + length
-      and @tracker.mirror.zones[zone].state != :finished
+      and @tracker.mirror.shows_append(before, zone, length)
     :finish(zone) => Devices.finish returned _
       and @has_confirmed(zone, before)
       and @tracker.mirror.zones[zone].pointer == before.zones[zone].pointer

@@ -36,7 +36,7 @@ pub fn Tracker.append(edit self, number: Natural, offset: Natural, length: Natur
   }
 
   claim if succeeds { @mirror.zones[number].pointer == offset + length }
-  claim if succeeds { @mirror.zones[number].state != :finished }
+  claim if succeeds { @mirror.shows_append(old @mirror, number, length) }
   claim @mirror.differs_only_at(old @mirror, number)
 
   @mirror.append(number, offset, length)

@@ -8,11 +8,12 @@ import "fmt"
 type Status uint8
 
 const (
-	InvalidField  Status = 0x02
-	OutOfRange    Status = 0x80
-	BoundaryError Status = 0xb8
-	ZoneIsFull    Status = 0xb9
-	InvalidWrite  Status = 0xbc
+	InvalidField      Status = 0x02
+	OutOfRange        Status = 0x80
+	BoundaryError     Status = 0xb8
+	ZoneIsFull        Status = 0xb9
+	InvalidWrite      Status = 0xbc
+	InvalidTransition Status = 0xbf
 )
 
 func (s Status) Error() string { return fmt.Sprintf("status 0x%02x", uint8(s)) }
@@ -22,9 +23,12 @@ type Condition uint8
 const (
 	Empty Condition = iota
 	Open
+	Closed
 	Full
 	Finished
 )
+
+func (c Condition) isActive() bool { return c == Open || c == Closed }
 
 // Config gives a device's shape, in bytes. BlockSize must divide ZoneSize and Capacity.
 type Config struct {
@@ -86,7 +90,37 @@ func (d *Device) Append(number, offset, length int) error {
 	return nil
 }
 
-// Finish closes a zone to appends, and leaves its write pointer where it is.
+// Open makes a zone open, unless it's full or finished.
+func (d *Device) Open(number int) error {
+	z, err := d.find(number)
+	if err != nil {
+		return err
+	}
+	if z.condition == Full || z.condition == Finished {
+		return InvalidTransition
+	}
+	z.condition = Open
+	return nil
+}
+
+// Close sets an active zone aside. It's empty again if nothing was written in it.
+func (d *Device) Close(number int) error {
+	z, err := d.find(number)
+	if err != nil {
+		return err
+	}
+	if !z.condition.isActive() {
+		return InvalidTransition
+	}
+	if z.writtenBlocks == 0 {
+		z.condition = Empty
+	} else {
+		z.condition = Closed
+	}
+	return nil
+}
+
+// Finish ends a zone's appends, and leaves its write pointer where it is.
 func (d *Device) Finish(number int) error {
 	z, err := d.find(number)
 	if err != nil {
