@@ -11,11 +11,15 @@ import ./tracker { Tracker }
 
 // No change reaches the device without passing the mirror's rules.
 claim never uses Devices.append except [Tracker.append]
+claim never uses Devices.open_zone except [Tracker.open_zone]
+claim never uses Devices.close_zone except [Tracker.close_zone]
 claim never uses Devices.finish except [Tracker.finish]
 claim never uses Devices.reset except [Tracker.reset]
 
 // Nothing is changed unless a line asks for it.
 claim never uses Tracker.append except [Session.answer]
+claim never uses Tracker.open_zone except [Session.answer]
+claim never uses Tracker.close_zone except [Session.answer]
 claim never uses Tracker.finish except [Session.answer]
 claim never uses Tracker.reset except [Session.answer]
 
@@ -25,7 +29,8 @@ const exit_device_fault: u8 = 3
 const exit_lost_output: u8 = 101
 
 // Checks commands on their way to a simulated zoned device. Standard input has one on each line:
-// "append ZONE OFFSET LENGTH", "finish ZONE", "reset ZONE", or "end" to end a batch.
+// "append ZONE OFFSET LENGTH", "open ZONE", "close ZONE", "finish ZONE", "reset ZONE", or "end" to
+// end a batch.
 data Options {
   zones: Positive,              // how many zones the device has
   zone_size: Positive,          // the distance from one zone's start to the next

@@ -73,7 +73,7 @@ test "a log store's mistakes are rejected, and the session goes on" with scenari
     matched batch=1
     ok zone=1 state=finished pointer=4096
     rejected zone-finished: reset the zone before appending to it
-    rejected bad-command: expected append, finish, reset or end
+    rejected bad-command: expected append, open, close, finish, reset or end
     ok zone=1 state=empty pointer=4096
     ok zone=1 state=open pointer=4608
     matched batch=2
@@ -195,6 +195,19 @@ test "a command that the device refuses gets no ok, and ends the session" {
   expect Devices.reset(zone: 1) never called
 }
 
+test "an open or a close that the device refuses gets no ok, and ends the session" {
+  refusal = glue.LibraryError { message: "status 0xbf" }
+  verb = each("open", "close")
+  if verb == "open" { Devices.open_zone.answer_next(refusal) }
+  if verb == "close" { Devices.close_zone.answer_next(refusal) }
+
+  expect run_small("append 0 0 512\n{verb} 0\nreset 1\n") == CommandResult {
+    exit_code: 3,
+    stdout: "{ready}ok zone=0 state=open pointer=512\n",
+    stderr: "zonetrack: the device refused line 2, which the mirror accepted: \"status 0xbf\"",
+  }
+}
+
 test "a refused command's line number counts every kind of line before it" {
   Devices.finish.answer_next(glue.LibraryError { message: "status 0x80" })
   expect run_small("reset 0\nreset 3\nerase 1\n\nend\nfinish 0\n").stderr
@@ -219,9 +232,11 @@ fn sent_to_device() -> List<Text> {
     (call.start_index, "append {call.args.zone} {call.args.offset} {call.args.length}")
   })
 
+  opens = Devices.open_zone.calls.map(call => (call.start_index, "open {call.args.zone}"))
+  closes = Devices.close_zone.calls.map(call => (call.start_index, "close {call.args.zone}"))
   finishes = Devices.finish.calls.map(call => (call.start_index, "finish {call.args.zone}"))
   resets = Devices.reset.calls.map(call => (call.start_index, "reset {call.args.zone}"))
-  (appends + finishes + resets).sorted_by(sent => sent.0).map(sent => sent.1)
+  (appends + opens + closes + finishes + resets).sorted_by(sent => sent.0).map(sent => sent.1)
 }
 
 test "the command and the real device agree with a plain model" (shape: Shape, steps: List<Step>) {

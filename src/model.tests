@@ -47,6 +47,8 @@ pub type Step =
   | write_at_pointer(Target, length: HalfBlocks)
   | write_anywhere(Target, offset: HalfBlocks, length: HalfBlocks)
   | write_at_other_pointer(Target, other: Target)
+  | open(Target)
+  | close(Target)
   | finish(Target)
   | reset(Target)
   | end
@@ -59,6 +61,7 @@ pub type Model {
   capacity: Int,
   block_size: Int,
   written: Map<Int, Int> = Map(),
+  opened: Set<Int> = Set(),  // the zones that are open now
   finished: Set<Int> = Set(),
   is_in_batch: Bool = false,
   pub readonly input: Text = "",
@@ -98,6 +101,8 @@ pub fn Model.take_step(edit self, step: Step) {
     }
     :write_at_other_pointer(target, other) =>
       @append(@number(target), @pointer(@number(other)), @block_size)
+    :open(target) => @open(@number(target))
+    :close(target) => @close(@number(target))
     :finish(target) => @finish(@number(target))
     :reset(target) => @reset(@number(target))
     :end => {
@@ -131,7 +136,8 @@ fn Model.pointer(self, zone: Int) -> Int { zone * @zone_size + @used(zone) }
 fn Model.state(self, zone: Int) -> Text {
   if @finished.has(zone) { return "finished" }
   if @used(zone) == @capacity { return "full" }
-  if @used(zone) == 0 { "empty" } else { "open" }
+  if @opened.has(zone) { return "open" }
+  if @used(zone) == 0 { "empty" } else { "closed" }
 }
 
 fn Model.append(edit self, zone: Int, offset: Int, length: Int) {
@@ -150,17 +156,43 @@ fn Model.append(edit self, zone: Int, offset: Int, length: Int) {
   }
 
   @written[zone] = @used(zone) + length
+  if length > 0 { @opened.add(zone) }
+  if @used(zone) == @capacity { @opened.swap_remove(zone) }
+  @accept(line, zone)
+}
+
+fn Model.open(edit self, zone: Int) {
+  line = "open {zone}"
+  for (is_broken, reason) in [
+    (zone >= @zone_count, "no-such-zone"),
+    (@finished.has(zone), "zone-finished"),
+    (@used(zone) == @capacity, "zone-full"),
+  ] {
+    if is_broken { return @reject(line, reason) }
+  }
+
+  @opened.add(zone)
+  @accept(line, zone)
+}
+
+fn Model.close(edit self, zone: Int) {
+  line = "close {zone}"
+  if zone >= @zone_count { return @reject(line, "no-such-zone") }
+  if @state(zone) != "open" and @state(zone) != "closed" { return @reject(line, "not-open") }
+  @opened.swap_remove(zone)
   @accept(line, zone)
 }
 
 fn Model.finish(edit self, zone: Int) {
   if zone >= @zone_count { return @reject("finish {zone}", "no-such-zone") }
+  @opened.swap_remove(zone)
   @finished.add(zone)
   @accept("finish {zone}", zone)
 }
 
 fn Model.reset(edit self, zone: Int) {
   if zone >= @zone_count { return @reject("reset {zone}", "no-such-zone") }
+  @opened.swap_remove(zone)
   @finished.swap_remove(zone)
   @written[zone] = 0
   @accept("reset {zone}", zone)

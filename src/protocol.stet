@@ -5,13 +5,17 @@ import ./tracker { Difference }
 
 pub type Command =
   | append(zone: Natural, offset: Natural, length: Natural)
+  | open(zone: Natural)
+  | close(zone: Natural)
   | finish(zone: Natural)
   | reset(zone: Natural)
   | end_batch
 
 pub table BadCommand | message: Str {
-  unknown            | "expected append, finish, reset or end"
+  unknown            | "expected append, open, close, finish, reset or end"
   append_usage       | "expected append ZONE OFFSET LENGTH"
+  open_usage         | "expected open ZONE"
+  close_usage        | "expected close ZONE"
   finish_usage       | "expected finish ZONE"
   reset_usage        | "expected reset ZONE"
   end_usage          | "expected nothing after end"
@@ -26,10 +30,14 @@ pub fn parse(line: [u8]) -> Command? {
   match line.utf8_lossy().words().list() {
     [] => none
     ["append", zone, offset, length] => :append(number(zone), number(offset), number(length))
+    ["open", zone] => :open(number(zone))
+    ["close", zone] => :close(number(zone))
     ["finish", zone] => :finish(number(zone))
     ["reset", zone] => :reset(number(zone))
     ["end"] => :end_batch
     ["append", ..] => fail BadCommand.append_usage
+    ["open", ..] => fail BadCommand.open_usage
+    ["close", ..] => fail BadCommand.close_usage
     ["finish", ..] => fail BadCommand.finish_usage
     ["reset", ..] => fail BadCommand.reset_usage
     ["end", ..] => fail BadCommand.end_usage

@@ -18,6 +18,8 @@ test "a number is decimal digits that fit in 63 bits" {
   expect parse("append 0 0 {word}") fails :bad_number
   expect parse("append 0 {word} 0") fails :bad_number
   expect parse("append {word} 0 0") fails :bad_number
+  expect parse("open {word}") fails :bad_number
+  expect parse("close {word}") fails :bad_number
   expect parse("finish {word}") fails :bad_number
   expect parse("reset {word}") fails :bad_number
 }
@@ -31,8 +33,15 @@ test "any finish or reset reads back" (zone: Natural) {
   expect parse("reset {zone}") == :reset(zone)
 }
 
+test "any open or close reads back" (zone: Natural) {
+  expect parse("open {zone}") == :open(zone)
+  expect parse("close {zone}") == :close(zone)
+}
+
 table Verb | operands: Int | usage: Str {
   append   | 3             | "append ZONE OFFSET LENGTH"
+  open     | 1             | "open ZONE"
+  close    | 1             | "close ZONE"
   finish   | 1             | "finish ZONE"
   reset    | 1             | "reset ZONE"
   end      | 0             | "nothing after end"

@@ -21,17 +21,27 @@ pub type DeviceFault = refused(line_number: Int, status: Text) | mismatch(batch:
 spec fn replies() -> [Text] { Console.print.calls.map(call => call.args.t) }
 
 spec fn changes_sent() -> Int {
-  Devices.append.calls.size + Devices.finish.calls.size + Devices.reset.calls.size
+  Devices.append.calls.size
+    + Devices.open_zone.calls.size
+    + Devices.close_zone.calls.size
+    + Devices.finish.calls.size
+    + Devices.reset.calls.size
 }
 
 spec fn has_device_refused() -> Bool {
-  Devices.append failed _ or Devices.finish failed _ or Devices.reset failed _
+  Devices.append failed _
+    or Devices.open_zone failed _
+    or Devices.close_zone failed _
+    or Devices.finish failed _
+    or Devices.reset failed _
 }
 
 // Whether the command is a change that the mirror's rules allow.
 spec fn is_allowed(command: Command, before: Mirror) -> Bool {
   match command {
     :append(zone, offset, length) => before.allows(zone, offset, length)
+    :open(zone) => before.allows_open(zone)
+    :close(zone) => before.allows_close(zone)
     :finish(zone) | :reset(zone) => zone < before.zones.size
     :end_batch => false
   }
@@ -47,6 +57,8 @@ spec fn is_rejected(line: [u8], before: Mirror) -> Bool {
 spec fn is_true_reason(reason: Rejection, command: Command, before: Mirror) -> Bool {
   match command {
     :append(zone, offset, length) => before.bears_out(reason, zone, offset, length)
+    :open(zone) => before.bears_out_open(reason, zone)
+    :close(zone) => before.bears_out_close(reason, zone)
     :finish(zone) | :reset(zone) => before.bears_out_missing(reason, zone)
     :end_batch => false
   }
@@ -59,6 +71,12 @@ spec fn Session.has_carried_out(self, command: Command, before: Mirror) -> Bool 
       and @has_confirmed(zone, before)
       and @tracker.mirror.zones[zone].pointer == offset + length
       and @tracker.mirror.shows_append(before, zone, length)
+    :open(zone) => Devices.open_zone returned _
+      and @has_confirmed(zone, before)
+      and @tracker.mirror.shows_open(before, zone)
+    :close(zone) => Devices.close_zone returned _
+      and @has_confirmed(zone, before)
+      and @tracker.mirror.shows_close(before, zone)
     :finish(zone) => Devices.finish returned _
       and @has_confirmed(zone, before)
       and @tracker.mirror.zones[zone].pointer == before.zones[zone].pointer
@@ -116,6 +134,14 @@ pub fn Session.answer(edit self, line: [u8]) {
   claim changes_sent() == if is_change { 1 } else { 0 }
   claim before Devices.append(_, zone, offset, length) {
     protocol.parse(line) returns some(command) and command == :append(zone, offset, length)
+  }
+
+  claim before Devices.open_zone(_, zone) {
+    protocol.parse(line) returns some(command) and command == :open(zone)
+  }
+
+  claim before Devices.close_zone(_, zone) {
+    protocol.parse(line) returns some(command) and command == :close(zone)
   }
 
   claim before Devices.finish(_, zone) {
@@ -185,6 +211,14 @@ fn Session.run(edit self, command: Command) {
   changed = match command {
     :append(zone, offset, length) => {
       @tracker.append(zone, offset, length)
+      zone
+    }
+    :open(zone) => {
+      @tracker.open_zone(zone)
+      zone
+    }
+    :close(zone) => {
+      @tracker.close_zone(zone)
       zone
     }
     :finish(zone) => {

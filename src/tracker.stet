@@ -43,6 +43,42 @@ pub fn Tracker.append(edit self, number: Natural, offset: Natural, length: Natur
   @device.append(number, offset, length)
 }
 
+pub fn Tracker.open_zone(edit self, number: Natural) {
+  claim before Devices.open_zone(_, sent_zone) { sent_zone == number }
+  claim Devices.open_zone.calls.size == if (old @mirror).allows_open(number) { 1 } else { 0 }
+  claim never uses Devices except [Devices.open_zone]
+  claim succeeds == (Devices.open_zone returned _)
+
+  claim (fails Rejection(_)) == not (old @mirror).allows_open(number)
+  claim if fails Rejection(reason) {
+    (old @mirror).bears_out_open(reason, number) and @mirror == old @mirror
+  }
+
+  claim if succeeds { @mirror.shows_open(old @mirror, number) }
+  claim @mirror.differs_only_at(old @mirror, number)
+
+  @mirror.open_zone(number)
+  @device.open_zone(number)
+}
+
+pub fn Tracker.close_zone(edit self, number: Natural) {
+  claim before Devices.close_zone(_, sent_zone) { sent_zone == number }
+  claim Devices.close_zone.calls.size == if (old @mirror).allows_close(number) { 1 } else { 0 }
+  claim never uses Devices except [Devices.close_zone]
+  claim succeeds == (Devices.close_zone returned _)
+
+  claim (fails Rejection(_)) == not (old @mirror).allows_close(number)
+  claim if fails Rejection(reason) {
+    (old @mirror).bears_out_close(reason, number) and @mirror == old @mirror
+  }
+
+  claim if succeeds { @mirror.shows_close(old @mirror, number) }
+  claim @mirror.differs_only_at(old @mirror, number)
+
+  @mirror.close_zone(number)
+  @device.close_zone(number)
+}
+
 pub fn Tracker.finish(edit self, number: Natural) {
   claim before Devices.finish(_, sent_zone) { sent_zone == number }
   claim Devices.finish.calls.size == if number < @mirror.zones.size { 1 } else { 0 }

@@ -23,10 +23,14 @@ test "a zone's reset reaches the device before its next append" {
 test "a rejected command never reaches the device" {
   var tracker = small_tracker()
   expect tracker.append(0, 512, 512) fails Rejection.ahead_of_pointer(512, 0)
+  expect tracker.open_zone(3) fails Rejection.no_such_zone(3)
+  expect tracker.close_zone(0) fails Rejection.not_open(:empty)
   expect tracker.finish(3) fails Rejection.no_such_zone(3)
   expect tracker.reset(3) fails Rejection.no_such_zone(3)
 
   expect Devices.append never called
+  expect Devices.open_zone never called
+  expect Devices.close_zone never called
   expect Devices.finish never called
   expect Devices.reset never called
 }
@@ -49,6 +53,28 @@ test "a write or a finish that the device drops shows in the comparison" {
       number: 2,
       mirrored: Zone { state: :finished, pointer: 8192 },
       reported: Zone { state: :empty, pointer: 8192 },
+    },
+  ]
+}
+
+test "an open or a close that the device drops shows in the comparison" {
+  var tracker = small_tracker()
+  Devices.open_zone.answer_next(())
+  Devices.close_zone.answer_next(())
+  tracker.open_zone(0)
+  tracker.append(1, 4096, 512)
+  tracker.close_zone(1)
+
+  expect tracker.compare() == [
+    Difference {
+      number: 0,
+      mirrored: Zone { state: :open, pointer: 0 },
+      reported: Zone { state: :empty, pointer: 0 },
+    },
+    Difference {
+      number: 1,
+      mirrored: Zone { state: :closed, pointer: 4608 },
+      reported: Zone { state: :open, pointer: 4608 },
     },
   ]
 }
