@@ -29,8 +29,8 @@ const exit_device_fault: u8 = 3
 const exit_lost_output: u8 = 101
 
 // Checks commands on their way to a simulated zoned device. Standard input has one on each line:
-// "append ZONE OFFSET LENGTH", "open ZONE", "close ZONE", "finish ZONE", "reset ZONE", or "end" to
-// end a batch.
+// "append ZONE OFFSET LENGTH", "open ZONE", "close ZONE", "finish ZONE", "reset ZONE",
+// "report ZONE", "report" to list the open and closed zones, or "end" to end a batch.
 data Options {
   zones: Positive,              // how many zones the device has
   zone_size: Positive,          // the distance from one zone's start to the next

@@ -73,7 +73,7 @@ test "a log store's mistakes are rejected, and the session goes on" with scenari
     matched batch=1
     ok zone=1 state=finished pointer=4096
     rejected zone-finished: reset the zone before appending to it
-    rejected bad-command: expected append, open, close, finish, reset or end
+    rejected bad-command: expected append, open, close, finish, reset, report or end
     ok zone=1 state=empty pointer=4096
     ok zone=1 state=open pointer=4608
     matched batch=2
@@ -117,6 +117,16 @@ fn run_with(options: Str, input: [u8]) -> CommandResult {
 }
 
 fn run_small(input: [u8]) -> CommandResult { run_with(small, input) }
+
+test "a report begins a batch, and asks the device nothing" {
+  (line, reply) = each(
+    ("report", "active open=none closed=none"),
+    ("report 2", "ok zone=2 state=empty pointer=8192"),
+  )
+
+  expect run_small(line) == CommandResult { stdout: "{ready}{reply}\nmatched batch=1\n" }
+  expect sent_to_device().is_empty() and Devices.report.calls.size == 1
+}
 
 test "a line that's longer than one read is answered like any other" {
   padding = " ".repeat(100_000)

@@ -159,6 +159,18 @@ pub fn Mirror.zone(self, number: Natural) -> Zone {
   @zones[number]
 }
 
+// The numbers of the zones that are in a state, in rising order.
+pub fn Mirror.zones_in(self, state: State) -> List<Int> {
+  claim result == range_list(0, @zones.size).filter(number => @zones[number].state == state)
+
+  var numbers = List<Int>()
+  for number, zone in @zones {
+    if zone.state == state { numbers.push(number) }
+  }
+
+  numbers
+}
+
 fn check_writable(state: State) {
   match state {
     :finished => fail Rejection.zone_finished

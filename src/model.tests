@@ -32,6 +32,7 @@ pub table BadLine | text: Str {
   too_many_words  | "finish 0 0"
   negative        | "reset -1"
   too_large       | "reset 9223372036854775808"
+  two_reported    | "report 0 1"
   end_with_more   | "end 1"
 }
 
@@ -51,6 +52,8 @@ pub type Step =
   | close(Target)
   | finish(Target)
   | reset(Target)
+  | report(Target)
+  | report_all
   | end
   | bad(BadLine)
   | blank(BlankLine)
@@ -105,6 +108,8 @@ pub fn Model.take_step(edit self, step: Step) {
     :close(target) => @close(@number(target))
     :finish(target) => @finish(@number(target))
     :reset(target) => @reset(@number(target))
+    :report(target) => @report(@number(target))
+    :report_all => @reply("report", "active open={@listed("open")} closed={@listed("closed")}")
     :end => {
       @input.add("end\n")
       @end_batch()
@@ -138,6 +143,17 @@ fn Model.state(self, zone: Int) -> Text {
   if @used(zone) == @capacity { return "full" }
   if @opened.has(zone) { return "open" }
   if @used(zone) == 0 { "empty" } else { "closed" }
+}
+
+fn Model.zones_in(self, state: Str) -> List<Int> {
+  touched = Set.of(@written.keys()).union(@opened)
+  touched.keys().filter(zone => @state(zone) == state).sorted()
+}
+
+fn Model.listed(self, state: Str) -> Text {
+  var text = ""
+  for zone in @zones_in(state) { text.add(",{zone}") }
+  text.strip_prefix(",") else "none"
 }
 
 fn Model.append(edit self, zone: Int, offset: Int, length: Int) {
@@ -198,17 +214,28 @@ fn Model.reset(edit self, zone: Int) {
   @accept("reset {zone}", zone)
 }
 
+fn Model.report(edit self, zone: Int) {
+  if zone >= @zone_count { return @reject("report {zone}", "no-such-zone") }
+  @show("report {zone}", zone)
+}
+
 fn Model.accept(edit self, line: Str, zone: Int) {
-  @input.add("{line}\n")
-  @replies.push("ok zone={zone} state={@state(zone)} pointer={@pointer(zone)}")
+  @show(line, zone)
   @accepted.push(line)
-  @is_in_batch = true
+}
+
+fn Model.show(edit self, line: Str, zone: Int) {
+  @reply(line, "ok zone={zone} state={@state(zone)} pointer={@pointer(zone)}")
 }
 
 fn Model.reject(edit self, line: Str, reason: Str) {
-  @input.add("{line}\n")
-  @replies.push("rejected {reason}")
+  @reply(line, "rejected {reason}")
   @has_rejected = true
+}
+
+fn Model.reply(edit self, line: Str, reply: Str) {
+  @input.add("{line}\n")
+  @replies.push(reply)
   @is_in_batch = true
 }
 

@@ -9,15 +9,18 @@ pub type Command =
   | close(zone: Natural)
   | finish(zone: Natural)
   | reset(zone: Natural)
+  | report(zone: Natural)
+  | report_active
   | end_batch
 
 pub table BadCommand | message: Str {
-  unknown            | "expected append, open, close, finish, reset or end"
+  unknown            | "expected append, open, close, finish, reset, report or end"
   append_usage       | "expected append ZONE OFFSET LENGTH"
   open_usage         | "expected open ZONE"
   close_usage        | "expected close ZONE"
   finish_usage       | "expected finish ZONE"
   reset_usage        | "expected reset ZONE"
+  report_usage       | "expected report or report ZONE"
   end_usage          | "expected nothing after end"
   bad_number         | "expected a decimal number from 0 to 9223372036854775807"
 }
@@ -34,12 +37,15 @@ pub fn parse(line: [u8]) -> Command? {
     ["close", zone] => :close(number(zone))
     ["finish", zone] => :finish(number(zone))
     ["reset", zone] => :reset(number(zone))
+    ["report", zone] => :report(number(zone))
+    ["report"] => :report_active
     ["end"] => :end_batch
     ["append", ..] => fail BadCommand.append_usage
     ["open", ..] => fail BadCommand.open_usage
     ["close", ..] => fail BadCommand.close_usage
     ["finish", ..] => fail BadCommand.finish_usage
     ["reset", ..] => fail BadCommand.reset_usage
+    ["report", ..] => fail BadCommand.report_usage
     ["end", ..] => fail BadCommand.end_usage
     else => fail BadCommand.unknown
   }
@@ -52,6 +58,14 @@ fn number(word: Str) -> Natural {
 
 pub fn accepted(zone_number: Int, zone: Zone) -> Text {
   "ok zone={zone_number} state={zone.state.name} pointer={zone.pointer}"
+}
+
+pub fn active(open: [Int], closed: [Int]) -> Text {
+  "active open={listed(open)} closed={listed(closed)}"
+}
+
+fn listed(zones: [Int]) -> Text {
+  if zones.is_empty() { "none" } else { zones.map(zone => "{zone}").join(",") }
 }
 
 // Programs match on the word before the colon, so those words mustn't change.

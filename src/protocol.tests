@@ -1,6 +1,8 @@
 expect parse("append 1 4096 512") == :append(1, 4096, 512)
 expect parse(" \tfinish   02 ") == :finish(2)
 expect parse("reset 9223372036854775807") == :reset(Int.max_value())
+expect parse("report 2") == :report(2)
+expect parse(" report ") == :report_active
 expect parse("end") == :end_batch
 expect parse("") is none and parse(" \t") is none
 
@@ -11,6 +13,7 @@ expect parse("append 1 4096") fails :append_usage
 expect parse("append 1 4096 512 512") fails :append_usage
 expect parse("finish") fails :finish_usage
 expect parse("reset 1 2") fails :reset_usage
+expect parse("report 1 2") fails :report_usage
 expect parse("end 1") fails :end_usage
 
 test "a number is decimal digits that fit in 63 bits" {
@@ -22,6 +25,7 @@ test "a number is decimal digits that fit in 63 bits" {
   expect parse("close {word}") fails :bad_number
   expect parse("finish {word}") fails :bad_number
   expect parse("reset {word}") fails :bad_number
+  expect parse("report {word}") fails :bad_number
 }
 
 test "any append reads back" (zone: Natural, offset: Natural, length: Natural) {
@@ -33,9 +37,10 @@ test "any finish or reset reads back" (zone: Natural) {
   expect parse("reset {zone}") == :reset(zone)
 }
 
-test "any open or close reads back" (zone: Natural) {
+test "any open, close or report reads back" (zone: Natural) {
   expect parse("open {zone}") == :open(zone)
   expect parse("close {zone}") == :close(zone)
+  expect parse("report {zone}") == :report(zone)
 }
 
 table Verb | operands: Int | usage: Str {
@@ -60,6 +65,8 @@ test "a command with too few or too many numbers is told its own usage" (numbers
 }
 
 expect accepted(1, Zone { state: :open, pointer: 4608 }) == "ok zone=1 state=open pointer=4608"
+expect active([0, 3], []) == "active open=0,3 closed=none"
+expect active([], [12]) == "active open=none closed=12"
 
 test "a rejection gives the numbers that broke the rule" {
   expect rejected(:no_such_zone(3)) == "rejected no-such-zone: the zones are 0 to 2"

@@ -36,13 +36,14 @@ spec fn has_device_refused() -> Bool {
     or Devices.reset failed _
 }
 
-// Whether the command is a change that the mirror's rules allow.
+// Whether the command is a change or a report that the mirror's rules allow.
 spec fn is_allowed(command: Command, before: Mirror) -> Bool {
   match command {
     :append(zone, offset, length) => before.allows(zone, offset, length)
     :open(zone) => before.allows_open(zone)
     :close(zone) => before.allows_close(zone)
-    :finish(zone) | :reset(zone) => zone < before.zones.size
+    :finish(zone) | :reset(zone) | :report(zone) => zone < before.zones.size
+    :report_active => true
     :end_batch => false
   }
 }
@@ -59,12 +60,13 @@ spec fn is_true_reason(reason: Rejection, command: Command, before: Mirror) -> B
     :append(zone, offset, length) => before.bears_out(reason, zone, offset, length)
     :open(zone) => before.bears_out_open(reason, zone)
     :close(zone) => before.bears_out_close(reason, zone)
-    :finish(zone) | :reset(zone) => before.bears_out_missing(reason, zone)
-    :end_batch => false
+    :finish(zone) | :reset(zone) | :report(zone) => before.bears_out_missing(reason, zone)
+    :report_active | :end_batch => false
   }
 }
 
 // The device took the change, the mirror shows it in that zone alone, and the one reply is `ok`.
+// A report's one reply is what the mirror holds.
 spec fn Session.has_carried_out(self, command: Command, before: Mirror) -> Bool {
   match command {
     :append(zone, offset, length) => Devices.append returned _
@@ -85,6 +87,9 @@ spec fn Session.has_carried_out(self, command: Command, before: Mirror) -> Bool 
       and @has_confirmed(zone, before)
       and @tracker.mirror.zones[zone].pointer == zone * before.geometry.zone_size
       and @tracker.mirror.zones[zone].state == :empty
+    :report(zone) => @has_confirmed(zone, before)
+    :report_active =>
+      replies() == [protocol.active(before.zones_in(:open), before.zones_in(:closed))]
     :end_batch => false
   }
 }
@@ -119,7 +124,9 @@ pub fn Session.open(geometry: Geometry) -> Session {
 
 pub fn Session.answer(edit self, line: [u8]) {
   spec before = old @tracker.mirror
-  spec is_change = protocol.parse(line) returns some(command) and is_allowed(command, before)
+  spec is_change = protocol.parse(line) returns some(command)
+    and command is not :report(_) | :report_active
+    and is_allowed(command, before)
 
   // `end` always compares. Any other line but a blank one, even a bad one, leaves a batch begun.
   claim if protocol.parse(line) returns some(:end_batch) {
@@ -169,7 +176,7 @@ pub fn Session.answer(edit self, line: [u8]) {
     } else if succeeds {
       @has_carried_out(command, before)
     } else {
-      has_device_refused() and Console.print never called
+      is_change and has_device_refused() and Console.print never called
     }
   }
 
@@ -229,6 +236,10 @@ fn Session.run(edit self, command: Command) {
       @tracker.reset(zone)
       zone
     }
+    :report(zone) => return Console.print(protocol.accepted(zone, @tracker.mirror.zone(zone)))
+    :report_active => return Console.print(
+      protocol.active(@tracker.mirror.zones_in(:open), @tracker.mirror.zones_in(:closed))
+    )
     :end_batch => return @end_batch()
   }
 
