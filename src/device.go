@@ -20,6 +20,8 @@ func DeviceOpen(geometry Geometry) *Device {
 		ZoneSize:  geometry.ZoneSize,
 		Capacity:  geometry.Capacity,
 		BlockSize: geometry.BlockSize,
+		MaxOpen:   geometry.MaxOpen,
+		MaxActive: geometry.MaxActive,
 	})}
 }
 

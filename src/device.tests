@@ -57,6 +57,45 @@ test "the device answers each mistake with a bare status, and changes nothing" {
   expect device.report(small_geometry()) == before
 }
 
+test "the device keeps its limits by itself" {
+  geometry = Geometry(3, 4096, 2048, 512, max_open: 1, max_active: 2)
+  var device = Device.open(geometry)
+  length = each(512, 1536, 2048)
+  device.append(0, 0, 512)
+  expect device.open_zone(1) fails glue.LibraryError { message: "status 0xbe" }
+  expect device.append(1, 4096, length) fails glue.LibraryError { message: "status 0xbe" }
+
+  device.close_zone(0)
+  device.open_zone(1)
+  device.open_zone(1)
+  expect device.open_zone(0) fails glue.LibraryError { message: "status 0xbe" }
+  expect device.append(0, 512, 1536) fails glue.LibraryError { message: "status 0xbe" }
+  expect device.open_zone(2) fails glue.LibraryError { message: "status 0xbd" }
+  expect device.append(2, 8192, length) fails glue.LibraryError { message: "status 0xbd" }
+  device.append(2, 8192, 0)
+  expect device.report(geometry) == [
+    Zone { state: :closed, pointer: 512 },
+    Zone { state: :open, pointer: 4096 },
+    Zone { state: :empty, pointer: 8192 },
+  ]
+}
+
+test "the device frees a zone's room at once, and only once" {
+  var device = Device.open(Geometry(3, 4096, 2048, 512, max_open: 1, max_active: 1))
+  device.open_zone(0)
+  match each(0..4) {
+    0 => device.append(0, 0, 2048)
+    1 => device.close_zone(0)
+    2 => device.finish(0)
+    else => device.reset(0)
+  }
+
+  device.open_zone(1)
+  device.finish(0)
+  device.reset(0)
+  expect device.open_zone(2) fails glue.LibraryError { message: "status 0xbd" }
+}
+
 fn report_with_first_zone_full(believed: Geometry) -> List<Zone> {
   var device = Device.open(small_geometry())
   device.append(0, 0, 2048)

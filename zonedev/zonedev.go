@@ -13,6 +13,8 @@ const (
 	BoundaryError     Status = 0xb8
 	ZoneIsFull        Status = 0xb9
 	InvalidWrite      Status = 0xbc
+	TooManyActive     Status = 0xbd
+	TooManyOpen       Status = 0xbe
 	InvalidTransition Status = 0xbf
 )
 
@@ -33,6 +35,9 @@ func (c Condition) isActive() bool { return c == Open || c == Closed }
 // Config gives a device's shape, in bytes. BlockSize must divide ZoneSize and Capacity.
 type Config struct {
 	ZoneCount, ZoneSize, Capacity, BlockSize int
+
+	// How many zones may be open, and how many open or closed. Nil means that there's no limit.
+	MaxOpen, MaxActive *int
 }
 
 type zone struct {
@@ -44,11 +49,14 @@ type zone struct {
 type Device struct {
 	config Config
 	zones  []zone
+	counts [Finished + 1]int // how many zones are in each condition
 }
 
 // New returns a device whose zones are all empty.
 func New(config Config) *Device {
-	return &Device{config: config, zones: make([]zone, config.ZoneCount)}
+	d := &Device{config: config, zones: make([]zone, config.ZoneCount)}
+	d.counts[Empty] = config.ZoneCount
+	return d
 }
 
 func (d *Device) ZoneCount() int { return len(d.zones) }
@@ -79,27 +87,36 @@ func (d *Device) Append(number, offset, length int) error {
 		return InvalidWrite
 	case blocks > freeBlocks:
 		return BoundaryError
+	case blocks == 0:
+		return nil
 	}
 
+	// A write opens its zone first, even if it then fills it.
+	if err := d.Open(number); err != nil {
+		return err
+	}
 	z.writtenBlocks += blocks
 	if blocks == freeBlocks {
-		z.condition = Full
-	} else if blocks > 0 {
-		z.condition = Open
+		d.move(z, Full)
 	}
 	return nil
 }
 
-// Open makes a zone open, unless it's full or finished.
+// Open makes a zone open, unless it's full or finished, or the limits leave no room for it.
 func (d *Device) Open(number int) error {
 	z, err := d.find(number)
 	if err != nil {
 		return err
 	}
-	if z.condition == Full || z.condition == Finished {
+	switch {
+	case z.condition == Full || z.condition == Finished:
 		return InvalidTransition
+	case z.condition == Empty && isUsedUp(d.config.MaxActive, d.counts[Open]+d.counts[Closed]):
+		return TooManyActive
+	case z.condition != Open && isUsedUp(d.config.MaxOpen, d.counts[Open]):
+		return TooManyOpen
 	}
-	z.condition = Open
+	d.move(z, Open)
 	return nil
 }
 
@@ -113,9 +130,9 @@ func (d *Device) Close(number int) error {
 		return InvalidTransition
 	}
 	if z.writtenBlocks == 0 {
-		z.condition = Empty
+		d.move(z, Empty)
 	} else {
-		z.condition = Closed
+		d.move(z, Closed)
 	}
 	return nil
 }
@@ -126,7 +143,7 @@ func (d *Device) Finish(number int) error {
 	if err != nil {
 		return err
 	}
-	z.condition = Finished
+	d.move(z, Finished)
 	return nil
 }
 
@@ -136,9 +153,19 @@ func (d *Device) Reset(number int) error {
 	if err != nil {
 		return err
 	}
-	*z = zone{condition: Empty}
+	z.writtenBlocks = 0
+	d.move(z, Empty)
 	return nil
 }
+
+// move is the only place where a zone's condition changes, so that the counts stay true.
+func (d *Device) move(z *zone, to Condition) {
+	d.counts[z.condition]--
+	d.counts[to]++
+	z.condition = to
+}
+
+func isUsedUp(limit *int, count int) bool { return limit != nil && count >= *limit }
 
 func (d *Device) find(number int) (*zone, error) {
 	if number < 0 || number >= len(d.zones) {
