@@ -15,12 +15,29 @@ pub type Rejection =
   | misaligned_length(length: Int, block_size: Int)
   | past_capacity(length: Int, room: Int)
   | not_open(State)
+  | too_many_active(limit: Int)
+  | too_many_open(limit: Int)
 
-pub type Mirror { pub readonly geometry: Geometry, pub readonly zones: List<Zone> }
+// The counts are kept so that checking a limit takes no longer when there are more zones.
+pub type Mirror {
+  pub readonly geometry: Geometry,
+  pub readonly zones: List<Zone>,
+  open_count: Int = 0,
+  closed_count: Int = 0,
+}
   claim @zones.size == @geometry.zone_count
   claim every number, zone in @zones {
     is_sound(zone, number * @geometry.zone_size, @geometry.capacity)
   }
+  claim @open_count == count_in(@zones, :open) and @closed_count == count_in(@zones, :closed)
+
+  // No limit is ever exceeded.
+  claim if @geometry.max_open is some(limit) { count_in(@zones, :open) <= limit }
+  claim if @geometry.max_active is some(limit) { count_active(@zones) <= limit }
+
+spec fn count_in(zones: [Zone], state: State) -> Int { zones.count(zone => zone.state == state) }
+
+spec fn count_active(zones: [Zone]) -> Int { count_in(zones, :open) + count_in(zones, :closed) }
 
 // The pointer is within the zone's capacity, and the state says truly where it is.
 spec fn is_sound(zone: Zone, start: Int, capacity: Int) -> Bool {
@@ -33,17 +50,29 @@ spec fn is_sound(zone: Zone, start: Int, capacity: Int) -> Bool {
   }
 }
 
-// SPEC.md's conditions for an append.
+// Whether the limits would still be kept if a zone that's in this state were opened.
+spec fn Mirror.has_room(self, state: State) -> Bool {
+  open_after = count_in(@zones, :open) + if state == :open { 0 } else { 1 }
+  active_after = count_active(@zones) + if state == :empty { 1 } else { 0 }
+
+  (if @geometry.max_open is some(limit) { open_after <= limit })
+    and (if @geometry.max_active is some(limit) { active_after <= limit })
+}
+
+// SPEC.md's conditions for an append, and room for the zone if the append opens it.
 pub spec fn Mirror.allows(self, number: Int, offset: Int, length: Int) -> Bool {
   0 <= number < @zones.size
     and @zones[number].state is :empty | :open | :closed
     and offset == @zones[number].pointer
     and length % @geometry.block_size == 0
     and offset + length <= number * @geometry.zone_size + @geometry.capacity
+    and (length == 0 or @has_room(@zones[number].state))
 }
 
 pub spec fn Mirror.allows_open(self, number: Int) -> Bool {
-  0 <= number < @zones.size and @zones[number].state is :empty | :open | :closed
+  0 <= number < @zones.size
+    and @zones[number].state is :empty | :open | :closed
+    and @has_room(@zones[number].state)
 }
 
 pub spec fn Mirror.allows_close(self, number: Int) -> Bool {
@@ -72,15 +101,26 @@ pub spec fn Mirror.bears_out(
     :ahead_of_pointer(at, pointer) => at == offset and pointer == zone.pointer and offset > pointer
     :misaligned_length(n, size) => n == length and size == block and length % block != 0
     :past_capacity(n, room) => n == length and room == left and length > room
+    :too_many_active(_) | :too_many_open(_) => length > 0 and @bears_out_open(reason, number)
   }
 }
 
+// A limit is only blamed if the zone needs one more of its places, and all of them are taken.
 pub spec fn Mirror.bears_out_open(self, reason: Rejection, number: Int) -> Bool {
   if not (0 <= number < @zones.size) { return @bears_out_missing(reason, number) }
+  state = @zones[number].state
 
   match reason {
-    :zone_finished => @zones[number].state == :finished
-    :zone_full => @zones[number].state == :full
+    :zone_finished => state == :finished
+    :zone_full => state == :full
+    :too_many_active(limit) => state == :empty
+      and @geometry.max_active is some(given)
+      and limit == given
+      and count_active(@zones) == given
+    :too_many_open(limit) => state is :empty | :closed
+      and @geometry.max_open is some(given)
+      and limit == given
+      and count_in(@zones, :open) == given
     else => false
   }
 }
@@ -179,6 +219,17 @@ fn check_writable(state: State) {
   }
 }
 
+// Fails with the first limit that leaves no room to open a zone that's in this state.
+fn Mirror.check_room(self, state: State) {
+  if state == :empty and @geometry.max_active is some(limit) {
+    if @open_count + @closed_count >= limit { fail Rejection.too_many_active(limit) }
+  }
+
+  if state is :empty | :closed and @geometry.max_open is some(limit) {
+    if @open_count >= limit { fail Rejection.too_many_open(limit) }
+  }
+}
+
 // Fails with the first rule that an append would break.
 fn Mirror.check_append(self, number: Natural, offset: Natural, length: Natural) {
   zone = @zone(number)
@@ -194,6 +245,19 @@ fn Mirror.check_append(self, number: Natural, offset: Natural, length: Natural) 
   if length % block_size != 0 { fail Rejection.misaligned_length(length, block_size) }
   room = @geometry.limit(number) - zone.pointer
   if length > room { fail Rejection.past_capacity(length, room) }
+
+  // Any bytes open the zone, even if they then fill it.
+  if length > 0 { @check_room(zone.state) }
+}
+
+// Every change to a zone comes through here, so that the counts follow it.
+inline fn Mirror.put(edit self, number: Natural, zone: Zone) {
+  was = @zones[number].state
+  if was == :open { @open_count -= 1 }
+  if was == :closed { @closed_count -= 1 }
+  if zone.state == :open { @open_count += 1 }
+  if zone.state == :closed { @closed_count += 1 }
+  @zones[number] = zone
 }
 
 pub fn Mirror.append(edit self, number: Natural, offset: Natural, length: Natural) {
@@ -216,7 +280,7 @@ pub fn Mirror.append(edit self, number: Natural, offset: Natural, length: Natura
 
   pointer = offset + length
   state: State = if pointer == @geometry.limit(number) { :full } else { :open }
-  @zones[number] = Zone { state, pointer }
+  @put(number, Zone { state, pointer })
 }
 
 pub fn Mirror.open_zone(edit self, number: Natural) {
@@ -232,7 +296,8 @@ pub fn Mirror.open_zone(edit self, number: Natural) {
 
   zone = @zone(number)
   check_writable(zone.state)
-  @zones[number].state = :open
+  @check_room(zone.state)
+  @put(number, Zone { ..zone, state: :open })
 }
 
 pub fn Mirror.close_zone(edit self, number: Natural) {
@@ -250,7 +315,7 @@ pub fn Mirror.close_zone(edit self, number: Natural) {
   if zone.state is not :open | :closed { fail Rejection.not_open(zone.state) }
 
   state: State = if zone.pointer == @geometry.start(number) { :empty } else { :closed }
-  @zones[number].state = state
+  @put(number, Zone { ..zone, state })
 }
 
 pub fn Mirror.finish(edit self, number: Natural) {
@@ -263,8 +328,8 @@ pub fn Mirror.finish(edit self, number: Natural) {
   claim @differs_only_at(old self, number)
   claim never panics
 
-  @check_exists(number)
-  @zones[number].state = :finished
+  zone = @zone(number)
+  @put(number, Zone { ..zone, state: :finished })
 }
 
 pub fn Mirror.reset(edit self, number: Natural) {
@@ -278,5 +343,5 @@ pub fn Mirror.reset(edit self, number: Natural) {
   claim never panics
 
   @check_exists(number)
-  @zones[number] = empty_zone(@geometry, number)
+  @put(number, empty_zone(@geometry, number))
 }

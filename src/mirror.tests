@@ -92,3 +92,59 @@ test "a full or finished zone can't be opened, and only an active one can be clo
   expect mirror.close_zone(2) fails :not_open(:empty)
   expect mirror.close_zone(3) fails :no_such_zone(3)
 }
+
+// Both limits are used up: zone 0 is closed, zone 1 is open, and zone 2 is empty.
+fn crowded_mirror() -> Mirror {
+  var mirror = Mirror(Geometry(3, 4096, 2048, 512, max_open: 1, max_active: 2))
+  mirror.append(0, 0, 512)
+  mirror.close_zone(0)
+  mirror.append(1, 4096, 512)
+  mirror
+}
+
+test "an open needs room, and so does an append, even one that fills its zone" {
+  var mirror = crowded_mirror()
+  expect mirror.open_zone(0) fails :too_many_open(1)
+  expect mirror.append(0, 512, each(512, 1536)) fails :too_many_open(1)
+  expect mirror.open_zone(2) fails :too_many_active(2)
+  expect mirror.append(2, 8192, each(512, 2048)) fails :too_many_active(2)
+  expect mirror == crowded_mirror()
+}
+
+test "an open zone needs no more room, and nor does an append of no bytes" {
+  var mirror = crowded_mirror()
+  mirror.open_zone(1)
+  mirror.append(0, 512, 0)
+  mirror.append(2, 8192, 0)
+  expect mirror == crowded_mirror()
+  mirror.append(1, 4608, 512)
+}
+
+test "the limits come after every other reason" {
+  var mirror = crowded_mirror()
+  expect mirror.append(2, 8193, 512) fails :misaligned_offset(8193, 512)
+  expect mirror.append(0, 0, 512) fails :behind_pointer(0, 512)
+  expect mirror.append(2, 8704, 512) fails :ahead_of_pointer(8704, 8192)
+  expect mirror.append(2, 8192, 100) fails :misaligned_length(100, 512)
+  expect mirror.append(2, 8192, 2560) fails :past_capacity(2560, 2048)
+  mirror.finish(2)
+  expect mirror.open_zone(2) fails :zone_finished
+}
+
+test "filling, finishing or resetting a zone frees its room at once" {
+  var mirror = crowded_mirror()
+  match each(0..3) {
+    0 => mirror.append(1, 4608, 1536)
+    1 => mirror.finish(1)
+    else => mirror.reset(1)
+  }
+
+  expect mirror.open_zone(2) succeeds
+}
+
+test "a closed zone is still active" {
+  var mirror = crowded_mirror()
+  mirror.close_zone(1)
+  expect mirror.open_zone(2) fails :too_many_active(2)
+  mirror.open_zone(0)
+}

@@ -88,6 +88,10 @@ pub fn rejected(reason: Rejection) -> Text {
     :past_capacity(length, room) =>
       "past-capacity: length {length} is more than the {room} bytes left in the zone"
     :not_open(state) => "not-open: the zone is {state.name}"
+    :too_many_active(limit) =>
+      "too-many-active: the limit is {limit}, so finish or reset an active zone"
+    :too_many_open(limit) =>
+      "too-many-open: the limit is {limit}, so close, finish or reset an open zone"
   }
 }
 

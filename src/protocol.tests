@@ -83,4 +83,8 @@ test "a rejection gives the numbers that broke the rule" {
   expect rejected(:past_capacity(1024, 512))
     == "rejected past-capacity: length 1024 is more than the 512 bytes left in the zone"
   expect rejected(:not_open(:finished)) == "rejected not-open: the zone is finished"
+  expect rejected(:too_many_active(3))
+    == "rejected too-many-active: the limit is 3, so finish or reset an active zone"
+  expect rejected(:too_many_open(2))
+    == "rejected too-many-open: the limit is 2, so close, finish or reset an open zone"
 }

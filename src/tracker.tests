@@ -1,5 +1,6 @@
 // These tests use the real Go device, apart from the answers that they set.
 import glue
+import random
 
 fn small_tracker() -> Tracker { Tracker.open(Geometry(3, 4096, 2048, 512)) }
 
@@ -87,4 +88,48 @@ test "the device's refusal is passed on" {
   expect tracker.append(0, 0, 512) fails glue.LibraryError { message: "status 0xbc" }
   expect tracker.finish(1) fails glue.LibraryError { message: "status 0x80" }
   expect tracker.reset(2) fails glue.LibraryError { message: "status 0x02" }
+}
+
+type Change = append(length: Int) | open | close | finish | reset
+
+const changes: List<Change> = [:append(0), :append(1), :append(2), :open, :close, :finish, :reset]
+
+// Behind the mirror, a device that ignored a limit would never be found out. So here each gets
+// every change, whatever the other said.
+test "the device refuses just what the mirror does" (seed: u64) {
+  limits: List<(Int?, Int?)> = [(1, none), (2, none), (none, 1), (none, 2), (1, 2), (2, 2), (2, 3)]
+  var rng = random.new(seed)
+  (max_open, max_active) = limits[rng.below(limits.size)]
+  geometry = Geometry(4, 3, 2, 1, max_open, max_active)
+  var mirror = Mirror(geometry), device = Device.open(geometry)
+
+  for _ in 0..200 {
+    zone = rng.below(4)
+    change = changes[rng.below(changes.size)]
+    pointer = mirror.zones[zone].pointer
+    var mirror_refused = false, device_refused = false
+
+    match change {
+      :append(length) => mirror.append(zone, pointer, length)
+      :open => mirror.open_zone(zone)
+      :close => mirror.close_zone(zone)
+      :finish => mirror.finish(zone)
+      :reset => mirror.reset(zone)
+    } catch _ {
+      mirror_refused = true
+    }
+
+    match change {
+      :append(length) => device.append(zone, pointer, length)
+      :open => device.open_zone(zone)
+      :close => device.close_zone(zone)
+      :finish => device.finish(zone)
+      :reset => device.reset(zone)
+    } catch _ {
+      device_refused = true
+    }
+
+    expect device_refused == mirror_refused
+    expect device.report(geometry) == mirror.zones
+  }
 }
