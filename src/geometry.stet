@@ -80,6 +80,10 @@ pub fn Geometry.limit(self, zone: Natural) -> Natural {
 
 pub Geometry is Shown {
   fn text(self) -> Text {
-    "zones={@zone_count} zone-size={@zone_size} capacity={@capacity} block-size={@block_size}"
+    var text =
+      "zones={@zone_count} zone-size={@zone_size} capacity={@capacity} block-size={@block_size}"
+    if @max_open is some(limit) { text.add(" max-open={limit}") }
+    if @max_active is some(limit) { text.add(" max-active={limit}") }
+    text
   }
 }

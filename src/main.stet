@@ -1,4 +1,5 @@
 // zonetrack --zones N --zone-size BYTES --capacity BYTES [--block-size BYTES]
+//           [--max-open N] [--max-active N]
 //
 // Reads commands from standard input, and answers each one on standard output.
 import cli
@@ -36,6 +37,8 @@ data Options {
   zone_size: Positive,          // the distance from one zone's start to the next
   capacity: Positive,           // how much of each zone can be written
   block_size: Positive = 4096,  // the unit of writing
+  max_open: Positive?,          // how many zones can be open at once
+  max_active: Positive?,        // how many zones can be open or closed at once
 }
 
 Options is cli.Cli {
@@ -93,12 +96,17 @@ fn main() -> u8 {
         and shape.zone_size == asked.zone_size
         and shape.capacity == asked.capacity
         and shape.block_size == asked.block_size
+        and shape.max_open == asked.max_open
+        and shape.max_active == asked.max_active
     }
   }
 
   claim every cli.read<Options> returned asked {
     (track called)
-      == (Geometry(asked.zones, asked.zone_size, asked.capacity, asked.block_size) succeeds)
+      == (Geometry(
+        asked.zones, asked.zone_size, asked.capacity, asked.block_size, asked.max_open,
+        asked.max_active,
+      ) succeeds)
   }
 
   // README.md's exit codes, as numbers, so that a slip in a constant shows too.
@@ -112,7 +120,8 @@ fn main() -> u8 {
 
   options = cli.read<Options>("zonetrack") catch e { return cli.report(e) }
   geometry = Geometry(
-    options.zones, options.zone_size, options.capacity, options.block_size,
+    options.zones, options.zone_size, options.capacity, options.block_size, options.max_open,
+    options.max_active,
   ) catch problem {
     return io.report(exit_bad_usage, "zonetrack: {problem.message}")
   }

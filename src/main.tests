@@ -3,7 +3,7 @@ import glue
 import system { FakeEnv, FakeLog, FakeStdin, FakeStdout }
 import server/scenarios { CommandResult, run_command }
 import ./mirror { Zone }
-import ./model { Model, Shape, Step }
+import ./model { Limits, Model, Shape, Step }
 
 const small = "--zones 3 --zone-size 4096 --capacity 2048 --block-size 512"
 const ready = "ready zones=3 zone-size=4096 capacity=2048 block-size=512\n"
@@ -48,6 +48,36 @@ test "a refused geometry names the size that's at fault" with scenarios {
 
   with_tool(() => {
     expect run_command(options) == CommandResult { exit_code: 2, stderr: "zonetrack: {message}\n" }
+  })
+}
+
+test "the first line ends with the limits that were given" with scenarios {
+  most = Int.max_value()
+  (options, shown) = each(
+    ("--max-open {most}", "max-open={most}"),
+    ("--max-active {most}", "max-active={most}"),
+    ("--max-active 2 --max-open 1", "max-open=1 max-active=2"),
+  )
+
+  with_tool(() => {
+    expect run_command("{small} {options}") == CommandResult { stdout: "{ready.trim()} {shown}\n" }
+  })
+}
+
+test "a bad limit is refused, and its option is named" with scenarios {
+  option = each("--max-open", "--max-active")
+  value = each("0", "-1", "9223372036854775808", "many", "")
+  with_tool(() => {
+    outcome = run_command("{small} {option} {value}", input: "report\n")
+    expect outcome.exit_code == 2 and outcome.stdout == ""
+    expect outcome.stderr.lines()[0].contains(option)
+  })
+}
+
+test "max-open can't exceed max-active" with scenarios {
+  with_tool(() => {
+    expect run_command("{small} --max-open 3 --max-active 2", input: "report\n")
+      == CommandResult { exit_code: 2, stderr: "zonetrack: --max-open can't exceed --max-active\n" }
   })
 }
 
@@ -249,8 +279,8 @@ fn sent_to_device() -> List<Text> {
   (appends + opens + closes + finishes + resets).sorted_by(sent => sent.0).map(sent => sent.1)
 }
 
-test "the command and the real device agree with a plain model" (shape: Shape, steps: List<Step>) {
-  var model = Model(shape)
+fn check_against_model(shape: Shape, limits: Limits, steps: [Step]) {
+  var model = Model(shape, limits)
   for step in steps { model.take_step(step) }
   model.end_input()
 
@@ -260,4 +290,12 @@ test "the command and the real device agree with a plain model" (shape: Shape, s
   expect outcome.stderr == ""
   expect sent_to_device() == model.accepted
   expect Devices.report.calls.size == model.batches
+}
+
+test "the command and the real device agree with a plain model" (shape: Shape, steps: List<Step>) {
+  check_against_model(shape, :unlimited, steps)
+}
+
+test "they agree with it under limits too" (shape: Shape, limits: Limits, steps: List<Step>) {
+  check_against_model(shape, limits, steps)
 }

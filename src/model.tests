@@ -22,6 +22,18 @@ pub type HalfBlocks = Int where 0 <= it <= 10
 // A zone is its capacity and then a gap that can't be written.
 pub data Shape { zone_count: ZoneCount, block_size: BlockSize, capacity: Blocks, gap: Blocks }
 
+pub table Limits | max_open: Int? | max_active: Int? {
+  unlimited      | none           | none
+  one_open       | 1              | none
+  two_open       | 2              | none
+  one_active     | none           | 1
+  two_active     | none           | 2
+  one_of_one     | 1              | 1
+  one_of_two     | 1              | 2
+  two_of_two     | 2              | 2
+  two_of_most    | 2              | Int.max_value()
+}
+
 // With so few zones to choose from, steps often name the same one.
 pub type Target = first | second | last | past_last
 
@@ -63,6 +75,7 @@ pub type Model {
   zone_size: Int,
   capacity: Int,
   block_size: Int,
+  limits: Limits,
   written: Map<Int, Int> = Map(),
   opened: Set<Int> = Set(),  // the zones that are open now
   finished: Set<Int> = Set(),
@@ -74,18 +87,23 @@ pub type Model {
   pub readonly has_rejected: Bool = false,
 }
 
-pub fn Model.new(shape: Shape) -> Model {
+pub fn Model.new(shape: Shape, limits: Limits) -> Model {
   zone_count = shape.zone_count.value
   block_size = shape.block_size.value
   capacity = shape.capacity * block_size
   zone_size = capacity + shape.gap * block_size
-  ready =
+  var ready =
     "ready zones={zone_count} zone-size={zone_size} capacity={capacity} block-size={block_size}"
-  Model { zone_count, zone_size, capacity, block_size, replies: [ready] }
+  if limits.max_open is some(limit) { ready.add(" max-open={limit}") }
+  if limits.max_active is some(limit) { ready.add(" max-active={limit}") }
+  Model { zone_count, zone_size, capacity, block_size, limits, replies: [ready] }
 }
 
 pub fn Model.options(self) -> Text {
-  "--zones {@zone_count} --zone-size {@zone_size} --capacity {@capacity} --block-size {@block_size}"
+  var options = "--zones {@zone_count} --zone-size {@zone_size} --capacity {@capacity}"
+  if @limits.max_active is some(limit) { options.add(" --max-active {limit}") }
+  if @limits.max_open is some(limit) { options.add(" --max-open {limit}") }
+  "{options} --block-size {@block_size}"
 }
 
 pub fn Model.take_step(edit self, step: Step) {
@@ -156,6 +174,16 @@ fn Model.listed(self, state: Str) -> Text {
   text.strip_prefix(",") else "none"
 }
 
+fn Model.has_too_many_active(self, zone: Int) -> Bool {
+  @state(zone) == "empty"
+    and @limits.max_active == @zones_in("open").size + @zones_in("closed").size
+}
+
+fn Model.has_too_many_open(self, zone: Int) -> Bool {
+  (@state(zone) == "empty" or @state(zone) == "closed")
+    and @limits.max_open == @zones_in("open").size
+}
+
 fn Model.append(edit self, zone: Int, offset: Int, length: Int) {
   line = "append {zone} {offset} {length}"
   for (is_broken, reason) in [
@@ -167,6 +195,8 @@ fn Model.append(edit self, zone: Int, offset: Int, length: Int) {
     (offset > @pointer(zone), "ahead-of-pointer"),
     (length % @block_size != 0, "misaligned-length"),
     (@used(zone) + length > @capacity, "past-capacity"),
+    (length > 0 and @has_too_many_active(zone), "too-many-active"),
+    (length > 0 and @has_too_many_open(zone), "too-many-open"),
   ] {
     if is_broken { return @reject(line, reason) }
   }
@@ -183,6 +213,8 @@ fn Model.open(edit self, zone: Int) {
     (zone >= @zone_count, "no-such-zone"),
     (@finished.has(zone), "zone-finished"),
     (@used(zone) == @capacity, "zone-full"),
+    (@has_too_many_active(zone), "too-many-active"),
+    (@has_too_many_open(zone), "too-many-open"),
   ] {
     if is_broken { return @reject(line, reason) }
   }
