@@ -266,6 +266,229 @@ test "input that can't be read ends the session with 2" {
   }
 }
 
+// Checks a session that's written as a dialogue. A line that begins with "> " is sent, and the
+// others are the output.
+fn check_dialogue(options: Str, exit_code: u8, dialogue: Str) {
+  var input = "", stdout = ""
+  for line in dialogue.lines() {
+    if line.strip_prefix("> ") is some(sent) {
+      input.add("{sent}\n")
+    } else {
+      stdout.add("{line}\n")
+    }
+  }
+
+  expect run_with("--zone-size 16384 --capacity 12288 {options}", input)
+    == CommandResult { exit_code, stdout }
+}
+
+test "a store meets both limits, and sees which zones use them up" {
+  dialogue = """
+    ready zones=4 zone-size=16384 capacity=12288 block-size=4096 max-open=2 max-active=3
+    > append 0 0 4096
+    ok zone=0 state=open pointer=4096
+    > append 1 16384 4096
+    ok zone=1 state=open pointer=20480
+    > append 2 32768 4096
+    rejected too-many-open: the limit is 2, so close, finish or reset an open zone
+    > close 0
+    ok zone=0 state=closed pointer=4096
+    > append 2 32768 4096
+    ok zone=2 state=open pointer=36864
+    > report
+    active open=1,2 closed=0
+    > append 3 49152 4096
+    rejected too-many-active: the limit is 3, so finish or reset an active zone
+    > append 0 4096 4096
+    rejected too-many-open: the limit is 2, so close, finish or reset an open zone
+    > end
+    matched batch=1
+    > append 1 20480 8192
+    ok zone=1 state=full pointer=28672
+    > append 0 4096 4096
+    ok zone=0 state=open pointer=8192
+    > finish 2
+    ok zone=2 state=finished pointer=36864
+    > append 3 49152 4096
+    ok zone=3 state=open pointer=53248
+    > report
+    active open=0,3 closed=none
+    matched batch=2
+    """
+  check_dialogue("--zones 4 --max-open 2 --max-active 3", 1, dialogue)
+}
+
+test "opens and closes follow each zone's state, and move no pointer" {
+  dialogue = """
+    ready zones=4 zone-size=16384 capacity=12288 block-size=4096
+    > close 0
+    rejected not-open: the zone is empty
+    > open 0
+    ok zone=0 state=open pointer=0
+    > open 0
+    ok zone=0 state=open pointer=0
+    > append 0 0 0
+    ok zone=0 state=open pointer=0
+    > end
+    matched batch=1
+    > close 0
+    ok zone=0 state=empty pointer=0
+    > append 0 0 4096
+    ok zone=0 state=open pointer=4096
+    > close 0
+    ok zone=0 state=closed pointer=4096
+    > close 0
+    ok zone=0 state=closed pointer=4096
+    > open 0
+    ok zone=0 state=open pointer=4096
+    > append 0 4096 8192
+    ok zone=0 state=full pointer=12288
+    > open 0
+    rejected zone-full: reset the zone before appending to it
+    > close 0
+    rejected not-open: the zone is full
+    > finish 1
+    ok zone=1 state=finished pointer=16384
+    > open 1
+    rejected zone-finished: reset the zone before appending to it
+    > close 1
+    rejected not-open: the zone is finished
+    > report 0
+    ok zone=0 state=full pointer=12288
+    > report 1
+    ok zone=1 state=finished pointer=16384
+    matched batch=2
+    """
+  check_dialogue("--zones 4", 1, dialogue)
+}
+
+test "an append needs room to open its zone, unless it has no bytes or breaks an older rule" {
+  dialogue = """
+    ready zones=4 zone-size=16384 capacity=12288 block-size=4096 max-open=1
+    > append 0 0 4096
+    ok zone=0 state=open pointer=4096
+    > close 0
+    ok zone=0 state=closed pointer=4096
+    > open 1
+    ok zone=1 state=open pointer=16384
+    > open 1
+    ok zone=1 state=open pointer=16384
+    > append 2 32768 12288
+    rejected too-many-open: the limit is 1, so close, finish or reset an open zone
+    > append 0 4096 8192
+    rejected too-many-open: the limit is 1, so close, finish or reset an open zone
+    > append 2 32768 16384
+    rejected past-capacity: length 16384 is more than the 12288 bytes left in the zone
+    > append 0 0 4096
+    rejected behind-pointer: offset 0 is before the write pointer 4096
+    > append 2 32768 0
+    ok zone=2 state=empty pointer=32768
+    > append 0 4096 0
+    ok zone=0 state=closed pointer=4096
+    > finish 3
+    ok zone=3 state=finished pointer=49152
+    > reset 1
+    ok zone=1 state=empty pointer=16384
+    > append 2 32768 12288
+    ok zone=2 state=full pointer=45056
+    > append 0 4096 8192
+    ok zone=0 state=full pointer=12288
+    > report
+    active open=none closed=none
+    matched batch=1
+    """
+  check_dialogue("--zones 4 --max-open 1", 1, dialogue)
+}
+
+test "a zone stays active until it's finished, reset, or closed with nothing in it" {
+  dialogue = """
+    ready zones=4 zone-size=16384 capacity=12288 block-size=4096 max-active=1
+    > append 0 0 4096
+    ok zone=0 state=open pointer=4096
+    > close 0
+    ok zone=0 state=closed pointer=4096
+    > open 1
+    rejected too-many-active: the limit is 1, so finish or reset an active zone
+    > open 0
+    ok zone=0 state=open pointer=4096
+    > close 0
+    ok zone=0 state=closed pointer=4096
+    > finish 0
+    ok zone=0 state=finished pointer=4096
+    > finish 0
+    ok zone=0 state=finished pointer=4096
+    > open 1
+    ok zone=1 state=open pointer=16384
+    > reset 0
+    ok zone=0 state=empty pointer=0
+    > open 2
+    rejected too-many-active: the limit is 1, so finish or reset an active zone
+    > close 1
+    ok zone=1 state=empty pointer=16384
+    > append 2 32768 4096
+    ok zone=2 state=open pointer=36864
+    > close 2
+    ok zone=2 state=closed pointer=36864
+    > reset 2
+    ok zone=2 state=empty pointer=32768
+    > open 3
+    ok zone=3 state=open pointer=49152
+    > end
+    matched batch=1
+    """
+  check_dialogue("--zones 4 --max-active 1", 1, dialogue)
+}
+
+test "a report lists zones in rising order" {
+  dialogue = """
+    ready zones=12 zone-size=16384 capacity=12288 block-size=4096 max-open=3 max-active=3
+    > open 10
+    ok zone=10 state=open pointer=163840
+    > append 9 147456 4096
+    ok zone=9 state=open pointer=151552
+    > open 2
+    ok zone=2 state=open pointer=32768
+    > report
+    active open=2,9,10 closed=none
+    > close 9
+    ok zone=9 state=closed pointer=151552
+    > end
+    matched batch=1
+    > report 9
+    ok zone=9 state=closed pointer=151552
+    > report 11
+    ok zone=11 state=empty pointer=180224
+    > report
+    active open=2,10 closed=9
+    matched batch=2
+    """
+  check_dialogue("--zones 12 --max-open 3 --max-active 3", 0, dialogue)
+}
+
+test "an open, a close or a report is told of a missing zone or a wrong word" {
+  dialogue = """
+    ready zones=4 zone-size=16384 capacity=12288 block-size=4096 max-open=9
+    > open 4
+    rejected no-such-zone: the zones are 0 to 3
+    > close 4
+    rejected no-such-zone: the zones are 0 to 3
+    > report 4
+    rejected no-such-zone: the zones are 0 to 3
+    > open
+    rejected bad-command: expected open ZONE
+    > close 0 1
+    rejected bad-command: expected close ZONE
+    > report 0 1
+    rejected bad-command: expected report or report ZONE
+    > report all
+    rejected bad-command: expected a decimal number from 0 to 9223372036854775807
+    > flush
+    rejected bad-command: expected append, open, close, finish, reset, report or end
+    matched batch=1
+    """
+  check_dialogue("--zones 4 --max-open 9", 1, dialogue)
+}
+
 // The changes that the device has been sent, in order, written as commands.
 fn sent_to_device() -> List<Text> {
   appends = Devices.append.calls.map(call => {

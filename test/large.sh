@@ -34,3 +34,27 @@ rejected past-capacity: length 9223372036854775807 is more than the 461168601842
 ok zone=1 state=full pointer=9223372036854775805
 matched batch=1
 END
+
+# A million zones, of which 200,000 are written and closed in turn, until the limit is used up. If
+# a command counted the zones, this would take many minutes and not a second or two.
+awk 'BEGIN {
+  print "ready zones=1000000 zone-size=4 capacity=2 block-size=1 max-open=1 max-active=200000" > "expected"
+  for (zone = 0; zone < 200000; zone++) {
+    start = zone * 4
+    printf "open %d\nappend %d %d 1\nclose %d\nreport %d\n", zone, zone, start, zone, zone
+    printf "ok zone=%d state=open pointer=%d\n", zone, start > "expected"
+    printf "ok zone=%d state=open pointer=%d\n", zone, start + 1 > "expected"
+    printf "ok zone=%d state=closed pointer=%d\n", zone, start + 1 > "expected"
+    printf "ok zone=%d state=closed pointer=%d\n", zone, start + 1 > "expected"
+  }
+  print "open 999999\nreport"
+  print "rejected too-many-active: the limit is 200000, so finish or reset an active zone" > "expected"
+  printf "active open=none closed=0" > "expected"
+  for (zone = 1; zone < 200000; zone++) printf ",%d", zone > "expected"
+  print "\nmatched batch=1" > "expected"
+}' > commands
+code=0
+timeout 60 "$PROGRAM" --zones 1000000 --zone-size 4 --capacity 2 --block-size 1 \
+  --max-open 1 --max-active 200000 < commands > replies || code=$?
+[ "$code" = 1 ] || { echo "expected exit code 1, but got $code"; exit 1; }
+cmp expected replies
