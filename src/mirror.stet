@@ -53,7 +53,7 @@ spec fn is_sound(zone: Zone, start: Int, capacity: Int) -> Bool {
 // Whether the limits would still be kept if a zone that's in this state were opened.
 spec fn Mirror.has_room(self, state: State) -> Bool {
   open_after = count_in(@zones, :open) + if state == :open { 0 } else { 1 }
-  active_after = count_active(@zones) + if state == :empty { 1 } else { 0 }
+  active_after = count_active(@zones) + if state is :open | :closed { 0 } else { 1 }
 
   (if @geometry.max_open is some(limit) { open_after <= limit })
     and (if @geometry.max_active is some(limit) { active_after <= limit })
@@ -251,7 +251,12 @@ fn Mirror.check_append(self, number: Natural, offset: Natural, length: Natural) 
 }
 
 // Every change to a zone comes through here, so that the counts follow it.
-inline fn Mirror.put(edit self, number: Natural, zone: Zone) {
+fn Mirror.put(edit self, number: Natural, zone: Zone) {
+  proved require number < @zones.size
+  proved require is_sound(zone, number * @geometry.zone_size, @geometry.capacity)
+  proved require if zone.state == :open { @has_room(@zones[number].state) }
+  proved require if zone.state == :closed { @zones[number].state is :open | :closed }
+
   was = @zones[number].state
   if was == :open { @open_count -= 1 }
   if was == :closed { @closed_count -= 1 }
