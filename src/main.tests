@@ -1,9 +1,10 @@
 // These tests run the real main on a simulated machine.
 import glue
+import random
 import system { FakeEnv, FakeLog, FakeStdin, FakeStdout }
 import server/scenarios { CommandResult, run_command }
 import ./mirror { Zone }
-import ./model { Limits, Model, Shape, Step }
+import ./model { Limits, Model, Shape, Step, Target }
 
 const small = "--zones 3 --zone-size 4096 --capacity 2048 --block-size 512"
 const ready = "ready zones=3 zone-size=4096 capacity=2048 block-size=512\n"
@@ -519,6 +520,24 @@ test "the command and the real device agree with a plain model" (shape: Shape, s
   check_against_model(shape, :unlimited, steps)
 }
 
-test "they agree with it under limits too" (shape: Shape, limits: Limits, steps: List<Step>) {
-  check_against_model(shape, limits, steps)
+// Generated steps seldom close a written zone while a limit is used up. These keep taking room and
+// freeing it.
+fn busy_steps(seed: u64) -> List<Step> {
+  var choices: List<Step> = [:report_all, :end]
+  for target in [Target.first, :second, :last] {
+    choices += [:write_blocks(target, 1), :write_blocks(target, 2), :write_at_pointer(target, 0)]
+    choices += [:open(target), :close(target), :close(target), :finish(target), :reset(target)]
+  }
+
+  var rng = random.new(seed)
+  List.filled_by(100, _ => choices[rng.below(choices.size)])
+}
+
+test "they agree with it under limits too" (
+  shape: Shape,
+  limits: Limits,
+  steps: List<Step>,
+  seed: u64,
+) {
+  check_against_model(shape, limits, busy_steps(seed) + steps)
 }
