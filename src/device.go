@@ -37,6 +37,10 @@ func (d *Device) Finish(zone Int) error { return d.simulated.Finish(zone) }
 
 func (d *Device) Reset(zone Int) error { return d.simulated.Reset(zone) }
 
+func (d *Device) SetLimits(maxOpen *Int, maxActive *Int) error {
+	return d.simulated.SetLimits(maxOpen, maxActive)
+}
+
 func (d *Device) Report(_ Geometry) []Zone {
 	zones := make([]Zone, d.simulated.ZoneCount())
 	for number := range zones {

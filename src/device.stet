@@ -13,6 +13,7 @@ pub port Devices {
   Device.close_zone(edit self, zone: Int) fails glue.LibraryError
   Device.finish(edit self, zone: Int) fails glue.LibraryError
   Device.reset(edit self, zone: Int) fails glue.LibraryError
+  Device.set_limits(edit self, max_open: Int?, max_active: Int?) fails glue.LibraryError
 
   // Lists every zone in order. The geometry is only for the guards. It's the caller's own, so that
   // a device can't excuse a wild pointer by also misreporting its capacity.

@@ -96,6 +96,39 @@ test "the device frees a zone's room at once, and only once" {
   expect device.open_zone(2) fails glue.LibraryError { message: "status 0xbd" }
 }
 
+test "the device goes by new limits, whether they're its first, higher or lower" {
+  var device = Device.open(small_geometry())
+  device.append(0, 0, 512)
+  before = device.report(small_geometry())
+  device.set_limits(1, none)
+  expect device.report(small_geometry()) == before
+  expect device.open_zone(1) fails glue.LibraryError { message: "status 0xbe" }
+
+  device.set_limits(2, 3)
+  device.open_zone(1)
+  device.close_zone(0)
+  device.set_limits(2, 2)
+  expect device.open_zone(2) fails glue.LibraryError { message: "status 0xbd" }
+  device.open_zone(0)
+}
+
+test "the device refuses limits that it couldn't keep, and goes by its old ones" {
+  var device = Device.open(Geometry(5, 4096, 2048, 512, max_open: 3, max_active: 4))
+  device.append(0, 0, 512)
+  device.close_zone(0)
+  device.open_zone(1)
+  device.open_zone(2)
+  expect device.set_limits(each(0, -1), 5) fails glue.LibraryError { message: "status 0x02" }
+  expect device.set_limits(none, 0) fails glue.LibraryError { message: "status 0x02" }
+  expect device.set_limits(6, 5) fails glue.LibraryError { message: "status 0x02" }
+  expect device.set_limits(2, 2) fails glue.LibraryError { message: "status 0xbd" }
+  expect device.set_limits(1, 5) fails glue.LibraryError { message: "status 0xbe" }
+
+  device.open_zone(3)
+  expect device.open_zone(0) fails glue.LibraryError { message: "status 0xbe" }
+  expect device.open_zone(4) fails glue.LibraryError { message: "status 0xbd" }
+}
+
 fn report_with_first_zone_full(believed: Geometry) -> List<Zone> {
   var device = Device.open(small_geometry())
   device.append(0, 0, 2048)

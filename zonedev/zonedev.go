@@ -158,6 +158,23 @@ func (d *Device) Reset(number int) error {
 	return nil
 }
 
+// SetLimits replaces both limits, where nil means no limit. It changes no zone, so it refuses a
+// limit that the zones in use already exceed.
+func (d *Device) SetLimits(maxOpen, maxActive *int) error {
+	switch {
+	case isExceeded(maxOpen, 1) || isExceeded(maxActive, 1):
+		return InvalidField
+	case maxOpen != nil && isExceeded(maxActive, *maxOpen):
+		return InvalidField
+	case isExceeded(maxActive, d.counts[Open]+d.counts[Closed]):
+		return TooManyActive
+	case isExceeded(maxOpen, d.counts[Open]):
+		return TooManyOpen
+	}
+	d.config.MaxOpen, d.config.MaxActive = maxOpen, maxActive
+	return nil
+}
+
 // move is the only place where a zone's condition changes, so that the counts stay true.
 func (d *Device) move(z *zone, to Condition) {
 	d.counts[z.condition]--
@@ -166,6 +183,8 @@ func (d *Device) move(z *zone, to Condition) {
 }
 
 func isUsedUp(limit *int, count int) bool { return limit != nil && count >= *limit }
+
+func isExceeded(limit *int, count int) bool { return limit != nil && count > *limit }
 
 func (d *Device) find(number int) (*zone, error) {
 	if number < 0 || number >= len(d.zones) {
