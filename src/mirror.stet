@@ -1,9 +1,12 @@
 // The write pointer and state of every zone, and the rules for changing them.
-import ./geometry { Geometry, Natural }
+import ./geometry { Geometry, Natural, Positive }
 
 // A closed zone is partly written, and has been set aside. An open or closed zone is active.
 pub type State = empty | open | closed | full | finished
 pub data Zone { state: State, pointer: Int }
+
+// Which of max-open and max-active is meant.
+pub type LimitKind = open | active
 
 pub type Rejection =
   | no_such_zone(zone_count: Natural)
@@ -17,6 +20,9 @@ pub type Rejection =
   | not_open(State)
   | too_many_active(limit: Int)
   | too_many_open(limit: Int)
+  | zero_limit
+  | open_exceeds_active
+  | limit_below_use(LimitKind, in_use: Int)
 
 // The counts are kept so that checking a limit takes no longer when there are more zones.
 pub type Mirror {
@@ -79,6 +85,22 @@ pub spec fn Mirror.allows_close(self, number: Int) -> Bool {
   0 <= number < @zones.size and @zones[number].state is :open | :closed
 }
 
+spec fn Mirror.in_use(self, kind: LimitKind) -> Int {
+  if kind == :open { count_in(@zones, :open) } else { count_active(@zones) }
+}
+
+// Whether both limits would be set, with max-open the larger.
+spec fn Mirror.would_cross(self, kind: LimitKind, limit: Int) -> Bool {
+  match kind {
+    :open => @geometry.max_active is some(active) and limit > active
+    :active => @geometry.max_open is some(open) and open > limit
+  }
+}
+
+pub spec fn Mirror.allows_limit(self, kind: LimitKind, limit: Int) -> Bool {
+  limit >= 1 and not @would_cross(kind, limit) and @in_use(kind) <= limit
+}
+
 // Whether everything that a rejection says is true of this append.
 pub spec fn Mirror.bears_out(
   self,
@@ -94,6 +116,7 @@ pub spec fn Mirror.bears_out(
 
   match reason {
     :no_such_zone(_) | :not_open(_) => false
+    :zero_limit | :open_exceeds_active | :limit_below_use(_, _) => false
     :zone_finished => zone.state == :finished
     :zone_full => zone.state == :full
     :misaligned_offset(at, size) => at == offset and size == block and offset % block != 0
@@ -130,6 +153,16 @@ pub spec fn Mirror.bears_out_close(self, reason: Rejection, number: Int) -> Bool
   reason is :not_open(state) and state == @zones[number].state and state != :open
 }
 
+// The reason is true, and no earlier one is.
+pub spec fn Mirror.bears_out_limit(self, reason: Rejection, kind: LimitKind, limit: Int) -> Bool {
+  if limit == 0 { return reason == :zero_limit }
+  if @would_cross(kind, limit) { return reason == :open_exceeds_active }
+  reason is :limit_below_use(named, count)
+    and named == kind
+    and count == @in_use(kind)
+    and count > limit
+}
+
 // Whether the zone doesn't exist, and the rejection says so with the true number of zones.
 pub spec fn Mirror.bears_out_missing(self, reason: Rejection, number: Int) -> Bool {
   not (0 <= number < @zones.size) and reason is :no_such_zone(count) and count == @zones.size
@@ -163,6 +196,21 @@ pub spec fn Mirror.shows_close(self, before: Mirror, number: Int) -> Bool {
 
   zone.pointer == before.zones[number].pointer
     and if is_written { zone.state == :closed } else { zone.state == :empty }
+}
+
+// Whether that limit has been set, and the other limit, the sizes and every zone are as they were.
+pub spec fn Mirror.shows_limit(self, before: Mirror, kind: LimitKind, limit: Int) -> Bool {
+  was = before.geometry
+
+  @zones == before.zones
+    and @geometry.zone_count == was.zone_count
+    and @geometry.zone_size == was.zone_size
+    and @geometry.capacity == was.capacity
+    and @geometry.block_size == was.block_size
+    and match kind {
+      :open => @geometry.max_open == limit and @geometry.max_active == was.max_active
+      :active => @geometry.max_active == limit and @geometry.max_open == was.max_open
+    }
 }
 
 // Whether every pointer is where it was, and every full or finished zone still is so.
@@ -349,4 +397,28 @@ pub fn Mirror.reset(edit self, number: Natural) {
 
   @check_exists(number)
   @put(number, empty_zone(@geometry, number))
+}
+
+pub fn Mirror.set_limit(edit self, kind: LimitKind, number: Natural) {
+  claim succeeds == (old self).allows_limit(kind, number)
+  claim if fails reason {
+    (old self).bears_out_limit(reason, kind, number) and self == old self
+  }
+
+  claim if succeeds { @shows_limit(old self, kind, number) }
+  claim @keeps_written(old self)
+  claim never panics
+
+  limit = Positive.of(number) else fail Rejection.zero_limit
+  max_open: Positive? = if kind == :open { limit } else { @geometry.max_open }
+  max_active: Positive? = if kind == :active { limit } else { @geometry.max_active }
+  if max_open is some(open) and max_active is some(active) and open > active {
+    fail Rejection.open_exceeds_active
+  }
+
+  // A limit is never exceeded and nothing closes by itself, so the zones have to be freed first.
+  in_use = if kind == :open { @open_count } else { @open_count + @closed_count }
+  if in_use > limit { fail Rejection.limit_below_use(kind, in_use) }
+
+  @geometry = Geometry { ..@geometry, max_open, max_active }
 }

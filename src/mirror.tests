@@ -148,3 +148,40 @@ test "a closed zone is still active" {
   expect mirror.open_zone(2) fails :too_many_active(2)
   mirror.open_zone(0)
 }
+
+test "a raised limit makes room at once, and leaves the other limit and the zones alone" {
+  var mirror = crowded_mirror()
+  mirror.set_limit(:active, 3)
+  expect mirror.open_zone(2) fails :too_many_open(1)
+  mirror.set_limit(:open, 2)
+  expect mirror.geometry == Geometry(3, 4096, 2048, 512, max_open: 2, max_active: 3)
+  expect mirror.zones == crowded_mirror().zones
+
+  mirror.open_zone(2)
+  expect mirror.open_zone(0) fails :too_many_open(2)
+}
+
+test "a limit can be set to just what's in use, but no lower" {
+  var mirror = small_mirror()
+  for zone in 0..3 { mirror.append(zone, zone * 4096, 512) }
+  mirror.close_zone(0)
+  before = copy mirror
+  expect mirror.set_limit(:open, 1) fails :limit_below_use(:open, 2)
+  expect mirror.set_limit(:active, each(1, 2)) fails :limit_below_use(:active, 3)
+  expect mirror == before
+
+  mirror.set_limit(:open, 2)
+  mirror.set_limit(:active, 3)
+  expect mirror.open_zone(0) fails :too_many_open(2)
+}
+
+test "a limit of 0 is rejected first, and then limits that cross, before what's in use" {
+  var mirror = Mirror(Geometry(3, 4096, 2048, 512, max_open: 2, max_active: 2))
+  mirror.open_zone(0)
+  mirror.open_zone(1)
+  before = copy mirror
+  expect mirror.set_limit(each(LimitKind.all), 0) fails :zero_limit
+  expect mirror.set_limit(:open, 3) fails :open_exceeds_active
+  expect mirror.set_limit(:active, 1) fails :open_exceeds_active
+  expect mirror == before
+}

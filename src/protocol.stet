@@ -92,6 +92,12 @@ pub fn rejected(reason: Rejection) -> Text {
       "too-many-active: the limit is {limit}, so finish or reset an active zone"
     :too_many_open(limit) =>
       "too-many-open: the limit is {limit}, so close, finish or reset an open zone"
+    :zero_limit => "bad-limit: a limit must be at least 1"
+    :open_exceeds_active => "bad-limit: max-open can't exceed max-active"
+    :limit_below_use(:open, in_use) =>
+      "bad-limit: {in_use} zones are open, so close, finish or reset some first"
+    :limit_below_use(:active, in_use) =>
+      "bad-limit: {in_use} zones are active, so finish or reset some first"
   }
 }
 

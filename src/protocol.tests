@@ -88,3 +88,12 @@ test "a rejection gives the numbers that broke the rule" {
   expect rejected(:too_many_open(2))
     == "rejected too-many-open: the limit is 2, so close, finish or reset an open zone"
 }
+
+test "a rejected limit is told what's wrong with it" {
+  expect rejected(:zero_limit) == "rejected bad-limit: a limit must be at least 1"
+  expect rejected(:open_exceeds_active) == "rejected bad-limit: max-open can't exceed max-active"
+  expect rejected(:limit_below_use(:open, 2))
+    == "rejected bad-limit: 2 zones are open, so close, finish or reset some first"
+  expect rejected(:limit_below_use(:active, 3))
+    == "rejected bad-limit: 3 zones are active, so finish or reset some first"
+}

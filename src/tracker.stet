@@ -1,7 +1,7 @@
 // A device together with its mirror. Every change goes through the mirror's rules first.
 import ./device { Device, Devices }
 import ./geometry { Geometry, Natural }
-import ./mirror { Mirror, Rejection, Zone }
+import ./mirror { LimitKind, Mirror, Rejection, Zone }
 
 // A change fails with a Rejection if the mirror refuses it, and the tracker can go on. If the
 // device refuses it, that's a glue.LibraryError, and the mirror is no longer to be trusted.
@@ -120,6 +120,26 @@ pub fn Tracker.reset(edit self, number: Natural) {
 
   @mirror.reset(number)
   @device.reset(number)
+}
+
+pub fn Tracker.set_limit(edit self, kind: LimitKind, limit: Natural) {
+  claim every Devices.set_limits(_, max_open, max_active) returned _ {
+    max_open == @mirror.geometry.max_open and max_active == @mirror.geometry.max_active
+  }
+
+  claim Devices.set_limits.calls.size == if (old @mirror).allows_limit(kind, limit) { 1 } else { 0 }
+  claim never uses Devices except [Devices.set_limits]
+  claim succeeds == (Devices.set_limits returned _)
+
+  claim (fails Rejection(_)) == not (old @mirror).allows_limit(kind, limit)
+  claim if fails Rejection(reason) {
+    (old @mirror).bears_out_limit(reason, kind, limit) and @mirror == old @mirror
+  }
+
+  claim if succeeds { @mirror.shows_limit(old @mirror, kind, limit) }
+
+  @mirror.set_limit(kind, limit)
+  @device.set_limits(@mirror.geometry.max_open, @mirror.geometry.max_active)
 }
 
 // Asks the device about every zone, since a faulty one may move a zone that nobody touched.

@@ -28,12 +28,14 @@ test "a rejected command never reaches the device" {
   expect tracker.close_zone(0) fails Rejection.not_open(:empty)
   expect tracker.finish(3) fails Rejection.no_such_zone(3)
   expect tracker.reset(3) fails Rejection.no_such_zone(3)
+  expect tracker.set_limit(:open, 0) fails Rejection.zero_limit
 
   expect Devices.append never called
   expect Devices.open_zone never called
   expect Devices.close_zone never called
   expect Devices.finish never called
   expect Devices.reset never called
+  expect Devices.set_limits never called
 }
 
 test "a write or a finish that the device drops shows in the comparison" {
@@ -90,9 +92,25 @@ test "the device's refusal is passed on" {
   expect tracker.reset(2) fails glue.LibraryError { message: "status 0x02" }
 }
 
-type Change = append(length: Int) | open | close | finish | reset
+// The device is asked directly, since the mirror would refuse first.
+test "the device goes by a changed limit, and keeps the other" {
+  var tracker = Tracker.open(Geometry(3, 4096, 2048, 512, max_active: 2))
+  tracker.append(0, 0, 512)
+  tracker.set_limit(:open, 1)
+  expect tracker.device.open_zone(1) fails glue.LibraryError { message: "status 0xbe" }
+
+  tracker.close_zone(0)
+  tracker.open_zone(1)
+  expect tracker.device.open_zone(2) fails glue.LibraryError { message: "status 0xbd" }
+  tracker.set_limit(:active, 3)
+  expect tracker.device.open_zone(2) fails glue.LibraryError { message: "status 0xbe" }
+  expect tracker.compare().is_empty()
+}
+
+type Change = append(length: Int) | open | close | finish | reset | limit(LimitKind)
 
 const changes: List<Change> = [:append(0), :append(1), :append(2), :open, :close, :finish, :reset]
+const limit_changes: List<Change> = [:limit(:open), :limit(:active)]
 
 // Behind the mirror, a device that ignored a limit would never be found out. So here each gets
 // every change, whatever the other said.
@@ -103,10 +121,14 @@ test "the device refuses just what the mirror does" (seed: u64) {
   geometry = Geometry(4, 3, 2, 1, max_open, max_active)
   var mirror = Mirror(geometry), device = Device.open(geometry)
 
-  for _ in 0..200 {
+  // The limits stay as they were given for 200 steps, and then they change too.
+  for step in 0..400 {
     zone = rng.below(4)
-    change = changes[rng.below(changes.size)]
+    choices = if step < 200 { changes } else { changes + limit_changes }
+    change = choices[rng.below(choices.size)]
     pointer = mirror.zones[zone].pointer
+    limit = rng.below(5)
+    before = mirror.geometry
     var mirror_refused = false, device_refused = false
 
     match change {
@@ -115,6 +137,7 @@ test "the device refuses just what the mirror does" (seed: u64) {
       :close => mirror.close_zone(zone)
       :finish => mirror.finish(zone)
       :reset => mirror.reset(zone)
+      :limit(kind) => mirror.set_limit(kind, limit)
     } catch _ {
       mirror_refused = true
     }
@@ -125,6 +148,8 @@ test "the device refuses just what the mirror does" (seed: u64) {
       :close => device.close_zone(zone)
       :finish => device.finish(zone)
       :reset => device.reset(zone)
+      :limit(:open) => device.set_limits(limit, before.max_active)
+      :limit(:active) => device.set_limits(before.max_open, limit)
     } catch _ {
       device_refused = true
     }
