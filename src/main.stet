@@ -16,6 +16,7 @@ claim never uses Devices.open_zone except [Tracker.open_zone]
 claim never uses Devices.close_zone except [Tracker.close_zone]
 claim never uses Devices.finish except [Tracker.finish]
 claim never uses Devices.reset except [Tracker.reset]
+claim never uses Devices.set_limits except [Tracker.set_limit]
 
 // Nothing is changed unless a line asks for it.
 claim never uses Tracker.append except [Session.answer]
@@ -23,6 +24,7 @@ claim never uses Tracker.open_zone except [Session.answer]
 claim never uses Tracker.close_zone except [Session.answer]
 claim never uses Tracker.finish except [Session.answer]
 claim never uses Tracker.reset except [Session.answer]
+claim never uses Tracker.set_limit except [Session.answer]
 
 const exit_rejected: u8 = 1
 const exit_bad_usage: u8 = 2
@@ -31,7 +33,8 @@ const exit_lost_output: u8 = 101
 
 // Checks commands on their way to a simulated zoned device. Standard input has one on each line:
 // "append ZONE OFFSET LENGTH", "open ZONE", "close ZONE", "finish ZONE", "reset ZONE",
-// "report ZONE", "report" to list the open and closed zones, or "end" to end a batch.
+// "report ZONE", "report" to list the open and closed zones, "limit open N" or "limit active N" to
+// change a limit, or "end" to end a batch.
 data Options {
   zones: Positive,              // how many zones the device has
   zone_size: Positive,          // the distance from one zone's start to the next

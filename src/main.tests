@@ -104,7 +104,7 @@ test "a log store's mistakes are rejected, and the session goes on" with scenari
     matched batch=1
     ok zone=1 state=finished pointer=4096
     rejected zone-finished: reset the zone before appending to it
-    rejected bad-command: expected append, open, close, finish, reset, report or end
+    rejected bad-command: expected append, open, close, finish, reset, report, limit or end
     ok zone=1 state=empty pointer=4096
     ok zone=1 state=open pointer=4608
     matched batch=2
@@ -246,6 +246,15 @@ test "an open or a close that the device refuses gets no ok, and ends the sessio
     exit_code: 3,
     stdout: "{ready}ok zone=0 state=open pointer=512\n",
     stderr: "zonetrack: the device refused line 2, which the mirror accepted: \"status 0xbf\"",
+  }
+}
+
+test "a limit that the device refuses gets no reply, and ends the session" {
+  Devices.set_limits.answer_next(glue.LibraryError { message: "status 0x02" })
+  expect run_small("limit {each("open", "active")} 1\nreset 1\n") == CommandResult {
+    exit_code: 3,
+    stdout: ready,
+    stderr: "zonetrack: the device refused line 1, which the mirror accepted: \"status 0x02\"",
   }
 }
 
@@ -484,10 +493,176 @@ test "an open, a close or a report is told of a missing zone or a wrong word" {
     > report all
     rejected bad-command: expected a decimal number from 0 to 9223372036854775807
     > flush
-    rejected bad-command: expected append, open, close, finish, reset, report or end
+    rejected bad-command: expected append, open, close, finish, reset, report, limit or end
     matched batch=1
     """
   check_dialogue("--zones 4 --max-open 9", 1, dialogue)
+}
+
+test "a raised limit applies from the next line on, and rejections quote it" {
+  dialogue = """
+    ready zones=4 zone-size=16384 capacity=12288 block-size=4096 max-open=1
+    > append 0 0 4096
+    ok zone=0 state=open pointer=4096
+    > append 1 16384 4096
+    rejected too-many-open: the limit is 1, so close, finish or reset an open zone
+    > limit open 2
+    limits max-open=2 max-active=none
+    > append 1 16384 4096
+    ok zone=1 state=open pointer=20480
+    > open 2
+    rejected too-many-open: the limit is 2, so close, finish or reset an open zone
+    > report 0
+    ok zone=0 state=open pointer=4096
+    matched batch=1
+    """
+  check_dialogue("--zones 4 --max-open 1", 1, dialogue)
+}
+
+test "a limit can be set without its option" {
+  dialogue = """
+    ready zones=4 zone-size=16384 capacity=12288 block-size=4096
+    > limit active 2
+    limits max-open=none max-active=2
+    > append 0 0 4096
+    ok zone=0 state=open pointer=4096
+    > close 0
+    ok zone=0 state=closed pointer=4096
+    > open 1
+    ok zone=1 state=open pointer=16384
+    > open 2
+    rejected too-many-active: the limit is 2, so finish or reset an active zone
+    > end
+    matched batch=1
+    > limit active 3
+    limits max-open=none max-active=3
+    > open 2
+    ok zone=2 state=open pointer=32768
+    > append 3 49152 4096
+    rejected too-many-active: the limit is 3, so finish or reset an active zone
+    > report
+    active open=1,2 closed=0
+    matched batch=2
+    """
+  check_dialogue("--zones 4", 1, dialogue)
+}
+
+test "a lowered limit applies from the next line on" {
+  dialogue = """
+    ready zones=4 zone-size=16384 capacity=12288 block-size=4096 max-open=3 max-active=4
+    > append 0 0 4096
+    ok zone=0 state=open pointer=4096
+    > limit open 2
+    limits max-open=2 max-active=4
+    > limit active 3
+    limits max-open=2 max-active=3
+    > append 1 16384 4096
+    ok zone=1 state=open pointer=20480
+    > open 2
+    rejected too-many-open: the limit is 2, so close, finish or reset an open zone
+    > close 1
+    ok zone=1 state=closed pointer=20480
+    > open 2
+    ok zone=2 state=open pointer=32768
+    > open 3
+    rejected too-many-active: the limit is 3, so finish or reset an active zone
+    matched batch=1
+    """
+  check_dialogue("--zones 4 --max-open 3 --max-active 4", 1, dialogue)
+}
+
+test "a limit can't put max-open above max-active" {
+  dialogue = """
+    ready zones=4 zone-size=16384 capacity=12288 block-size=4096 max-open=2 max-active=3
+    > limit open 4
+    rejected bad-limit: max-open can't exceed max-active
+    > limit active 1
+    rejected bad-limit: max-open can't exceed max-active
+    > limit open 2
+    limits max-open=2 max-active=3
+    > limit active 2
+    limits max-open=2 max-active=2
+    > limit active 4
+    limits max-open=2 max-active=4
+    > limit open 4
+    limits max-open=4 max-active=4
+    matched batch=1
+    """
+  check_dialogue("--zones 4 --max-open 2 --max-active 3", 1, dialogue)
+}
+
+test "the largest limit is accepted, and a limit begins a batch" {
+  dialogue = """
+    ready zones=4 zone-size=16384 capacity=12288 block-size=4096
+    > limit open 9223372036854775807
+    limits max-open=9223372036854775807 max-active=none
+    > end
+    matched batch=1
+    > limit active 9223372036854775807
+    limits max-open=9223372036854775807 max-active=9223372036854775807
+    matched batch=2
+    """
+  check_dialogue("--zones 4", 0, dialogue)
+}
+
+test "each mistake in a limit has its own reply" {
+  dialogue = """
+    ready zones=4 zone-size=16384 capacity=12288 block-size=4096 max-active=2
+    > limit
+    rejected bad-command: expected limit open N or limit active N
+    > limit open
+    rejected bad-command: expected limit open N or limit active N
+    > limit open 1 2
+    rejected bad-command: expected limit open N or limit active N
+    > limit zones x
+    rejected bad-command: expected limit open N or limit active N
+    > limit open none
+    rejected bad-command: expected a decimal number from 0 to 9223372036854775807
+    > limit active 9223372036854775808
+    rejected bad-command: expected a decimal number from 0 to 9223372036854775807
+    > limit open 0
+    rejected bad-limit: a limit must be at least 1
+    > limit active 0
+    rejected bad-limit: a limit must be at least 1
+    > limits
+    rejected bad-command: expected append, open, close, finish, reset, report, limit or end
+    > limit open 1
+    limits max-open=1 max-active=2
+    matched batch=1
+    """
+  check_dialogue("--zones 4 --max-active 2", 1, dialogue)
+}
+
+test "a limit can't go below what's in use until some zones are freed" {
+  dialogue = """
+    ready zones=4 zone-size=16384 capacity=12288 block-size=4096
+    > append 0 0 4096
+    ok zone=0 state=open pointer=4096
+    > append 1 16384 4096
+    ok zone=1 state=open pointer=20480
+    > limit open 1
+    rejected bad-limit: 2 zones are open, so close, finish or reset some first
+    > open 2
+    ok zone=2 state=open pointer=32768
+    > close 0
+    ok zone=0 state=closed pointer=4096
+    > close 1
+    ok zone=1 state=closed pointer=20480
+    > limit open 1
+    limits max-open=1 max-active=none
+    > limit active 2
+    rejected bad-limit: 3 zones are active, so finish or reset some first
+    > limit open 1
+    limits max-open=1 max-active=none
+    > finish 0
+    ok zone=0 state=finished pointer=4096
+    > limit active 2
+    limits max-open=1 max-active=2
+    > report
+    active open=2 closed=1
+    matched batch=1
+    """
+  check_dialogue("--zones 4", 1, dialogue)
 }
 
 // The changes that the device has been sent, in order, written as commands.

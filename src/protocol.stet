@@ -1,6 +1,6 @@
 // The lines that the developer's program sends, and the replies that it gets.
-import ./geometry { Natural }
-import ./mirror { Rejection, Zone }
+import ./geometry { Geometry, Natural }
+import ./mirror { LimitKind, Rejection, Zone }
 import ./tracker { Difference }
 
 pub type Command =
@@ -11,16 +11,18 @@ pub type Command =
   | reset(zone: Natural)
   | report(zone: Natural)
   | report_active
+  | limit(LimitKind, zones: Natural)
   | end_batch
 
 pub table BadCommand | message: Str {
-  unknown            | "expected append, open, close, finish, reset, report or end"
+  unknown            | "expected append, open, close, finish, reset, report, limit or end"
   append_usage       | "expected append ZONE OFFSET LENGTH"
   open_usage         | "expected open ZONE"
   close_usage        | "expected close ZONE"
   finish_usage       | "expected finish ZONE"
   reset_usage        | "expected reset ZONE"
   report_usage       | "expected report or report ZONE"
+  limit_usage        | "expected limit open N or limit active N"
   end_usage          | "expected nothing after end"
   bad_number         | "expected a decimal number from 0 to 9223372036854775807"
 }
@@ -39,6 +41,8 @@ pub fn parse(line: [u8]) -> Command? {
     ["reset", zone] => :reset(number(zone))
     ["report", zone] => :report(number(zone))
     ["report"] => :report_active
+    ["limit", "open", zones] => :limit(:open, number(zones))
+    ["limit", "active", zones] => :limit(:active, number(zones))
     ["end"] => :end_batch
     ["append", ..] => fail BadCommand.append_usage
     ["open", ..] => fail BadCommand.open_usage
@@ -46,6 +50,7 @@ pub fn parse(line: [u8]) -> Command? {
     ["finish", ..] => fail BadCommand.finish_usage
     ["reset", ..] => fail BadCommand.reset_usage
     ["report", ..] => fail BadCommand.report_usage
+    ["limit", ..] => fail BadCommand.limit_usage
     ["end", ..] => fail BadCommand.end_usage
     else => fail BadCommand.unknown
   }
@@ -66,6 +71,15 @@ pub fn active(open: [Int], closed: [Int]) -> Text {
 
 fn listed(zones: [Int]) -> Text {
   if zones.is_empty() { "none" } else { zones.map(zone => "{zone}").join(",") }
+}
+
+pub fn limits(geometry: Geometry) -> Text {
+  "limits max-open={limit_or_none(geometry.max_open)}"
+    + " max-active={limit_or_none(geometry.max_active)}"
+}
+
+fn limit_or_none(limit: Int?) -> Text {
+  if limit is some(zones) { "{zones}" } else { "none" }
 }
 
 // Programs match on the word before the colon, so those words mustn't change.

@@ -16,6 +16,11 @@ expect parse("reset 1 2") fails :reset_usage
 expect parse("report 1 2") fails :report_usage
 expect parse("end 1") fails :end_usage
 
+test "a limit's words are checked before its number" {
+  rest = each("", "1", "open", "open x x", "active 1 2", "closed 1", "OPEN 1", "zones x", "1 open")
+  expect parse("limit {rest}") fails :limit_usage
+}
+
 test "a number is decimal digits that fit in 63 bits" {
   word = each("-512", "+512", "0x200", "4k", "1.0", "9223372036854775808", "18446744073709552128")
   expect parse("append 0 0 {word}") fails :bad_number
@@ -26,6 +31,8 @@ test "a number is decimal digits that fit in 63 bits" {
   expect parse("finish {word}") fails :bad_number
   expect parse("reset {word}") fails :bad_number
   expect parse("report {word}") fails :bad_number
+  expect parse("limit open {word}") fails :bad_number
+  expect parse("limit active {word}") fails :bad_number
 }
 
 test "any append reads back" (zone: Natural, offset: Natural, length: Natural) {
@@ -41,6 +48,11 @@ test "any open, close or report reads back" (zone: Natural) {
   expect parse("open {zone}") == :open(zone)
   expect parse("close {zone}") == :close(zone)
   expect parse("report {zone}") == :report(zone)
+}
+
+test "any limit reads back" (zones: Natural) {
+  expect parse("limit open {zones}") == :limit(:open, zones)
+  expect parse("limit active {zones}") == :limit(:active, zones)
 }
 
 table Verb | operands: Int | usage: Str {

@@ -26,6 +26,7 @@ spec fn changes_sent() -> Int {
     + Devices.close_zone.calls.size
     + Devices.finish.calls.size
     + Devices.reset.calls.size
+    + Devices.set_limits.calls.size
 }
 
 spec fn has_device_refused() -> Bool {
@@ -34,6 +35,7 @@ spec fn has_device_refused() -> Bool {
     or Devices.close_zone failed _
     or Devices.finish failed _
     or Devices.reset failed _
+    or Devices.set_limits failed _
 }
 
 // Whether the command is a change or a report that the mirror's rules allow.
@@ -44,6 +46,7 @@ spec fn is_allowed(command: Command, before: Mirror) -> Bool {
     :close(zone) => before.allows_close(zone)
     :finish(zone) | :reset(zone) | :report(zone) => zone < before.zones.size
     :report_active => true
+    :limit(kind, limit) => before.allows_limit(kind, limit)
     :end_batch => false
   }
 }
@@ -61,12 +64,13 @@ spec fn is_true_reason(reason: Rejection, command: Command, before: Mirror) -> B
     :open(zone) => before.bears_out_open(reason, zone)
     :close(zone) => before.bears_out_close(reason, zone)
     :finish(zone) | :reset(zone) | :report(zone) => before.bears_out_missing(reason, zone)
+    :limit(kind, limit) => before.bears_out_limit(reason, kind, limit)
     :report_active | :end_batch => false
   }
 }
 
 // The device took the change, the mirror shows it in that zone alone, and the one reply is `ok`.
-// A report's one reply is what the mirror holds.
+// A report's one reply is what the mirror holds. So is a limit's, and the device took just that.
 spec fn Session.has_carried_out(self, command: Command, before: Mirror) -> Bool {
   match command {
     :append(zone, offset, length) => Devices.append returned _
@@ -90,6 +94,9 @@ spec fn Session.has_carried_out(self, command: Command, before: Mirror) -> Bool 
     :report(zone) => @has_confirmed(zone, before)
     :report_active =>
       replies() == [protocol.active(before.zones_in(:open), before.zones_in(:closed))]
+    :limit(kind, limit) => @has_sent_limits()
+      and @tracker.mirror.shows_limit(before, kind, limit)
+      and replies() == [protocol.limits(@tracker.mirror.geometry)]
     :end_batch => false
   }
 }
@@ -98,6 +105,13 @@ spec fn Session.has_confirmed(self, zone: Natural, before: Mirror) -> Bool {
   zone < before.zones.size
     and @tracker.mirror.differs_only_at(before, zone)
     and replies() == [protocol.accepted(zone, @tracker.mirror.zones[zone])]
+}
+
+spec fn Session.has_sent_limits(self) -> Bool {
+  any Devices.set_limits(_, max_open, max_active) returned _ {
+    max_open == @tracker.mirror.geometry.max_open
+      and max_active == @tracker.mirror.geometry.max_active
+  }
 }
 
 // The device was asked, and the session goes on only if it equals the mirror. Then the one reply is
@@ -158,6 +172,8 @@ pub fn Session.answer(edit self, line: [u8]) {
   claim before Devices.reset(_, zone) {
     protocol.parse(line) returns some(command) and command == :reset(zone)
   }
+
+  claim before Devices.set_limits { protocol.parse(line) returns some(:limit(_, _)) }
 
   claim if not is_change { @tracker.mirror == before }
 
@@ -240,6 +256,10 @@ fn Session.run(edit self, command: Command) {
     :report_active => return Console.print(
       protocol.active(@tracker.mirror.zones_in(:open), @tracker.mirror.zones_in(:closed))
     )
+    :limit(kind, limit) => {
+      @tracker.set_limit(kind, limit)
+      return Console.print(protocol.limits(@tracker.mirror.geometry))
+    }
     :end_batch => return @end_batch()
   }
 
