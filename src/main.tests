@@ -4,7 +4,7 @@ import random
 import system { FakeEnv, FakeLog, FakeStdin, FakeStdout }
 import server/scenarios { CommandResult, run_command }
 import ./mirror { Zone }
-import ./model { Limits, Model, Shape, Step, Target }
+import ./model { Limits, Model, NewLimit, Shape, Step, Target, both_limits }
 
 const small = "--zones 3 --zone-size 4096 --capacity 2048 --block-size 512"
 const ready = "ready zones=3 zone-size=4096 capacity=2048 block-size=512\n"
@@ -665,7 +665,8 @@ test "a limit can't go below what's in use until some zones are freed" {
   check_dialogue("--zones 4", 1, dialogue)
 }
 
-// The changes that the device has been sent, in order, written as commands.
+// The changes that the device has been sent, in order, written as commands. New limits are
+// written as their reply.
 fn sent_to_device() -> List<Text> {
   appends = Devices.append.calls.map(call => {
     (call.start_index, "append {call.args.zone} {call.args.offset} {call.args.length}")
@@ -675,7 +676,12 @@ fn sent_to_device() -> List<Text> {
   closes = Devices.close_zone.calls.map(call => (call.start_index, "close {call.args.zone}"))
   finishes = Devices.finish.calls.map(call => (call.start_index, "finish {call.args.zone}"))
   resets = Devices.reset.calls.map(call => (call.start_index, "reset {call.args.zone}"))
-  (appends + opens + closes + finishes + resets).sorted_by(sent => sent.0).map(sent => sent.1)
+  limits = Devices.set_limits.calls.map(call => {
+    (call.start_index, both_limits(call.args.max_open, call.args.max_active))
+  })
+
+  changes = appends + opens + closes + finishes + resets + limits
+  changes.sorted_by(sent => sent.0).map(sent => sent.1)
 }
 
 fn check_against_model(shape: Shape, limits: Limits, steps: [Step]) {
@@ -696,9 +702,10 @@ test "the command and the real device agree with a plain model" (shape: Shape, s
 }
 
 // Generated steps seldom close a written zone while a limit is used up. These keep taking room and
-// freeing it.
-fn busy_steps(seed: u64) -> List<Step> {
+// freeing it, with any `extra` steps mixed in.
+fn busy_steps(seed: u64, extra: [Step]) -> List<Step> {
   var choices: List<Step> = [:report_all, :end]
+  choices.extend(extra)
   for target in [Target.first, :second, :last] {
     choices += [:write_blocks(target, 1), :write_blocks(target, 2), :write_at_pointer(target, 0)]
     choices += [:open(target), :close(target), :close(target), :finish(target), :reset(target)]
@@ -714,5 +721,11 @@ test "they agree with it under limits too" (
   steps: List<Step>,
   seed: u64,
 ) {
-  check_against_model(shape, limits, busy_steps(seed) + steps)
+  check_against_model(shape, limits, busy_steps(seed, []) + steps)
+}
+
+test "they agree with it while the limits change" (shape: Shape, limits: Limits, seed: u64) {
+  var changes = List<Step>()
+  for limit in NewLimit.all { changes += [:limit_open(limit), :limit_active(limit)] }
+  check_against_model(shape, limits, busy_steps(seed, changes))
 }

@@ -34,6 +34,14 @@ pub table Limits | max_open: Int? | max_active: Int? {
   two_of_most    | 2              | Int.max_value()
 }
 
+pub table NewLimit | value: Int {
+  zero             | 0
+  one              | 1
+  two              | 2
+  three            | 3
+  most             | Int.max_value()
+}
+
 // With so few zones to choose from, steps often name the same one.
 pub type Target = first | second | last | past_last
 
@@ -45,6 +53,8 @@ pub table BadLine | text: Str {
   negative        | "reset -1"
   too_large       | "reset 9223372036854775808"
   two_reported    | "report 0 1"
+  other_limit     | "limit closed 1"
+  no_limit        | "limit open none"
   end_with_more   | "end 1"
 }
 
@@ -66,6 +76,8 @@ pub type Step =
   | reset(Target)
   | report(Target)
   | report_all
+  | limit_open(NewLimit)
+  | limit_active(NewLimit)
   | end
   | bad(BadLine)
   | blank(BlankLine)
@@ -75,7 +87,9 @@ pub type Model {
   zone_size: Int,
   capacity: Int,
   block_size: Int,
-  limits: Limits,
+  limits: Limits,  // those that the options give
+  max_open: Int?,
+  max_active: Int?,
   written: Map<Int, Int> = Map(),
   opened: Set<Int> = Set(),  // the zones that are open now
   finished: Set<Int> = Set(),
@@ -96,7 +110,16 @@ pub fn Model.new(shape: Shape, limits: Limits) -> Model {
     "ready zones={zone_count} zone-size={zone_size} capacity={capacity} block-size={block_size}"
   if limits.max_open is some(limit) { ready.add(" max-open={limit}") }
   if limits.max_active is some(limit) { ready.add(" max-active={limit}") }
-  Model { zone_count, zone_size, capacity, block_size, limits, replies: [ready] }
+  Model {
+    zone_count,
+    zone_size,
+    capacity,
+    block_size,
+    limits,
+    max_open: limits.max_open,
+    max_active: limits.max_active,
+    replies: [ready],
+  }
 }
 
 pub fn Model.options(self) -> Text {
@@ -128,6 +151,8 @@ pub fn Model.take_step(edit self, step: Step) {
     :reset(target) => @reset(@number(target))
     :report(target) => @report(@number(target))
     :report_all => @reply("report", "active open={@listed("open")} closed={@listed("closed")}")
+    :limit_open(limit) => @limit("limit open {limit.value}", limit.value, @max_active)
+    :limit_active(limit) => @limit("limit active {limit.value}", @max_open, limit.value)
     :end => {
       @input.add("end\n")
       @end_batch()
@@ -175,13 +200,11 @@ fn Model.listed(self, state: Str) -> Text {
 }
 
 fn Model.has_too_many_active(self, zone: Int) -> Bool {
-  @state(zone) == "empty"
-    and @limits.max_active == @zones_in("open").size + @zones_in("closed").size
+  @state(zone) == "empty" and @max_active == @zones_in("open").size + @zones_in("closed").size
 }
 
 fn Model.has_too_many_open(self, zone: Int) -> Bool {
-  (@state(zone) == "empty" or @state(zone) == "closed")
-    and @limits.max_open == @zones_in("open").size
+  (@state(zone) == "empty" or @state(zone) == "closed") and @max_open == @zones_in("open").size
 }
 
 fn Model.append(edit self, zone: Int, offset: Int, length: Int) {
@@ -249,6 +272,31 @@ fn Model.reset(edit self, zone: Int) {
 fn Model.report(edit self, zone: Int) {
   if zone >= @zone_count { return @reject("report {zone}", "no-such-zone") }
   @show("report {zone}", zone)
+}
+
+// Takes the limits that the line would leave, if they make sense and the zones are within them.
+fn Model.limit(edit self, line: Str, max_open: Int?, max_active: Int?) {
+  open = @zones_in("open").size
+  active = open + @zones_in("closed").size
+  for is_broken in [
+    max_open == 0 or max_active == 0,
+    max_open is some(most_open) and max_active is some(most_active) and most_open > most_active,
+    max_open is some(most_open) and open > most_open,
+    max_active is some(most_active) and active > most_active,
+  ] {
+    if is_broken { return @reject(line, "bad-limit") }
+  }
+
+  @max_open = max_open
+  @max_active = max_active
+  @reply(line, both_limits(max_open, max_active))
+  @accepted.push(both_limits(max_open, max_active))
+}
+
+pub fn both_limits(max_open: Int?, max_active: Int?) -> Text {
+  open = max_open.map(limit => "{limit}") else "none"
+  active = max_active.map(limit => "{limit}") else "none"
+  "limits max-open={open} max-active={active}"
 }
 
 fn Model.accept(edit self, line: Str, zone: Int) {

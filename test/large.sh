@@ -58,3 +58,24 @@ timeout 60 "$PROGRAM" --zones 1000000 --zone-size 4 --capacity 2 --block-size 1 
   --max-open 1 --max-active 200000 < commands > replies || code=$?
 [ "$code" = 1 ] || { echo "expected exit code 1, but got $code"; exit 1; }
 cmp expected replies
+
+# A million zones again, with both limits raised for each of 200,000 zones, and then lowered too far.
+# If `limit` counted or copied the zones, this would take many minutes too.
+awk 'BEGIN {
+  print "ready zones=1000000 zone-size=4 capacity=2 block-size=1" > "expected"
+  for (used = 1; used <= 200000; used++) {
+    printf "limit active %d\nlimit open %d\nopen %d\n", used, used, used
+    printf "limits max-open=%s max-active=%d\n", (used == 1 ? "none" : used - 1), used > "expected"
+    printf "limits max-open=%d max-active=%d\n", used, used > "expected"
+    printf "ok zone=%d state=open pointer=%d\n", used, used * 4 > "expected"
+  }
+  print "limit open 199999\nopen 0"
+  print "rejected bad-limit: 200000 zones are open, so close, finish or reset some first" > "expected"
+  print "rejected too-many-active: the limit is 200000, so finish or reset an active zone" > "expected"
+  print "matched batch=1" > "expected"
+}' > commands
+code=0
+timeout 60 "$PROGRAM" --zones 1000000 --zone-size 4 --capacity 2 --block-size 1 \
+  < commands > replies || code=$?
+[ "$code" = 1 ] || { echo "expected exit code 1, but got $code"; exit 1; }
+cmp expected replies
