@@ -8,6 +8,7 @@ import ./model { Limits, Model, NewLimit, Shape, Step, Target, both_limits }
 
 const small = "--zones 3 --zone-size 4096 --capacity 2048 --block-size 512"
 const ready = "ready zones=3 zone-size=4096 capacity=2048 block-size=512\n"
+const four_zones = "--zones 4 --zone-size 16384 --capacity 12288"
 
 fn with_tool(scene: fn()) { scenarios.run(main, autostart: false, scene) }
 
@@ -79,6 +80,16 @@ test "max-open can't exceed max-active" with scenarios {
   with_tool(() => {
     expect run_command("{small} --max-open 3 --max-active 2", input: "report\n")
       == CommandResult { exit_code: 2, stderr: "zonetrack: --max-open can't exceed --max-active\n" }
+  })
+}
+
+test "a bad size is reported before limits that cross" with scenarios {
+  options = "--zones 4 --zone-size 16384 --capacity 16384 --max-open 3 --max-active 2"
+  with_tool(() => {
+    expect run_command(options, input: "report\n") == CommandResult {
+      exit_code: 2,
+      stderr: "zonetrack: the capacity must be smaller than the zone size\n",
+    }
   })
 }
 
@@ -276,20 +287,19 @@ test "input that can't be read ends the session with 2" {
   }
 }
 
-// Checks a session that's written as a dialogue. A line that begins with "> " is sent, and the
+// Checks a session that's written as a dialogue. A line that begins with ">" is sent, and the
 // others are the output.
 fn check_dialogue(options: Str, exit_code: u8, dialogue: Str) {
   var input = "", stdout = ""
   for line in dialogue.lines() {
-    if line.strip_prefix("> ") is some(sent) {
-      input.add("{sent}\n")
+    if line.strip_prefix(">") is some(sent) {
+      input.add("{sent.trim_prefix(" ")}\n")
     } else {
       stdout.add("{line}\n")
     }
   }
 
-  expect run_with("--zone-size 16384 --capacity 12288 {options}", input)
-    == CommandResult { exit_code, stdout }
+  expect run_with(options, input) == CommandResult { exit_code, stdout }
 }
 
 test "a store meets both limits, and sees which zones use them up" {
@@ -325,7 +335,7 @@ test "a store meets both limits, and sees which zones use them up" {
     active open=0,3 closed=none
     matched batch=2
     """
-  check_dialogue("--zones 4 --max-open 2 --max-active 3", 1, dialogue)
+  check_dialogue("{four_zones} --max-open 2 --max-active 3", 1, dialogue)
 }
 
 test "opens and closes follow each zone's state, and move no pointer" {
@@ -369,7 +379,7 @@ test "opens and closes follow each zone's state, and move no pointer" {
     ok zone=1 state=finished pointer=16384
     matched batch=2
     """
-  check_dialogue("--zones 4", 1, dialogue)
+  check_dialogue(four_zones, 1, dialogue)
 }
 
 test "an append needs room to open its zone, unless it has no bytes or breaks an older rule" {
@@ -407,7 +417,7 @@ test "an append needs room to open its zone, unless it has no bytes or breaks an
     active open=none closed=none
     matched batch=1
     """
-  check_dialogue("--zones 4 --max-open 1", 1, dialogue)
+  check_dialogue("{four_zones} --max-open 1", 1, dialogue)
 }
 
 test "a zone stays active until it's finished, reset, or closed with nothing in it" {
@@ -446,7 +456,7 @@ test "a zone stays active until it's finished, reset, or closed with nothing in 
     > end
     matched batch=1
     """
-  check_dialogue("--zones 4 --max-active 1", 1, dialogue)
+  check_dialogue("{four_zones} --max-active 1", 1, dialogue)
 }
 
 test "a report lists zones in rising order" {
@@ -472,7 +482,8 @@ test "a report lists zones in rising order" {
     active open=2,10 closed=9
     matched batch=2
     """
-  check_dialogue("--zones 12 --max-open 3 --max-active 3", 0, dialogue)
+  options = "--zones 12 --zone-size 16384 --capacity 12288 --max-open 3 --max-active 3"
+  check_dialogue(options, 0, dialogue)
 }
 
 test "an open, a close or a report is told of a missing zone or a wrong word" {
@@ -496,7 +507,7 @@ test "an open, a close or a report is told of a missing zone or a wrong word" {
     rejected bad-command: expected append, open, close, finish, reset, report, limit or end
     matched batch=1
     """
-  check_dialogue("--zones 4 --max-open 9", 1, dialogue)
+  check_dialogue("{four_zones} --max-open 9", 1, dialogue)
 }
 
 test "a raised limit applies from the next line on, and rejections quote it" {
@@ -516,7 +527,7 @@ test "a raised limit applies from the next line on, and rejections quote it" {
     ok zone=0 state=open pointer=4096
     matched batch=1
     """
-  check_dialogue("--zones 4 --max-open 1", 1, dialogue)
+  check_dialogue("{four_zones} --max-open 1", 1, dialogue)
 }
 
 test "a limit can be set without its option" {
@@ -544,7 +555,7 @@ test "a limit can be set without its option" {
     active open=1,2 closed=0
     matched batch=2
     """
-  check_dialogue("--zones 4", 1, dialogue)
+  check_dialogue(four_zones, 1, dialogue)
 }
 
 test "a lowered limit applies from the next line on" {
@@ -568,7 +579,7 @@ test "a lowered limit applies from the next line on" {
     rejected too-many-active: the limit is 3, so finish or reset an active zone
     matched batch=1
     """
-  check_dialogue("--zones 4 --max-open 3 --max-active 4", 1, dialogue)
+  check_dialogue("{four_zones} --max-open 3 --max-active 4", 1, dialogue)
 }
 
 test "a limit can't put max-open above max-active" {
@@ -588,7 +599,7 @@ test "a limit can't put max-open above max-active" {
     limits max-open=4 max-active=4
     matched batch=1
     """
-  check_dialogue("--zones 4 --max-open 2 --max-active 3", 1, dialogue)
+  check_dialogue("{four_zones} --max-open 2 --max-active 3", 1, dialogue)
 }
 
 test "the largest limit is accepted, and a limit begins a batch" {
@@ -602,7 +613,7 @@ test "the largest limit is accepted, and a limit begins a batch" {
     limits max-open=9223372036854775807 max-active=9223372036854775807
     matched batch=2
     """
-  check_dialogue("--zones 4", 0, dialogue)
+  check_dialogue(four_zones, 0, dialogue)
 }
 
 test "each mistake in a limit has its own reply" {
@@ -630,7 +641,7 @@ test "each mistake in a limit has its own reply" {
     limits max-open=1 max-active=2
     matched batch=1
     """
-  check_dialogue("--zones 4 --max-active 2", 1, dialogue)
+  check_dialogue("{four_zones} --max-active 2", 1, dialogue)
 }
 
 test "a limit can't go below what's in use until some zones are freed" {
@@ -662,7 +673,156 @@ test "a limit can't go below what's in use until some zones are freed" {
     active open=2 closed=1
     matched batch=1
     """
-  check_dialogue("--zones 4", 1, dialogue)
+  check_dialogue(four_zones, 1, dialogue)
+}
+
+test "an append with several mistakes is told the first" {
+  dialogue = """
+    ready zones=3 zone-size=4096 capacity=2048 block-size=512
+    > append 1 4096 512
+    ok zone=1 state=open pointer=4608
+    > append 3 12289 100
+    rejected no-such-zone: the zones are 0 to 2
+    > append 1 4097 100
+    rejected misaligned-offset: offset 4097 isn't a multiple of the block size 512
+    > append 1 0 100
+    rejected behind-pointer: offset 0 is before the write pointer 4608
+    > append 1 5120 100
+    rejected ahead-of-pointer: offset 5120 is after the write pointer 4608
+    > append 1 4608 2049
+    rejected misaligned-length: length 2049 isn't a multiple of the block size 512
+    > append 1 4608 2048
+    rejected past-capacity: length 2048 is more than the 1536 bytes left in the zone
+    > append 1 4608 1536
+    ok zone=1 state=full pointer=6144
+    matched batch=1
+    """
+  check_dialogue(small, 1, dialogue)
+}
+
+test "a full or finished zone takes nothing until it's reset" {
+  dialogue = """
+    ready zones=3 zone-size=4096 capacity=2048 block-size=512
+    > append 2 8192 2048
+    ok zone=2 state=full pointer=10240
+    > append 2 10240 0
+    rejected zone-full: reset the zone before appending to it
+    > append 2 1 1
+    rejected zone-full: reset the zone before appending to it
+    > finish 2
+    ok zone=2 state=finished pointer=10240
+    > append 2 10240 512
+    rejected zone-finished: reset the zone before appending to it
+    > end
+    matched batch=1
+    > reset 2
+    ok zone=2 state=empty pointer=8192
+    > reset 2
+    ok zone=2 state=empty pointer=8192
+    > append 2 8192 512
+    ok zone=2 state=open pointer=8704
+    > finish 3
+    rejected no-such-zone: the zones are 0 to 2
+    > reset 3
+    rejected no-such-zone: the zones are 0 to 2
+    matched batch=2
+    """
+  check_dialogue(small, 1, dialogue)
+}
+
+test "a limit that's too low is told how many zones are in use, unless the limits would cross" {
+  dialogue = """
+    ready zones=4 zone-size=16384 capacity=12288 block-size=4096
+    > append 0 0 4096
+    ok zone=0 state=open pointer=4096
+    > close 0
+    ok zone=0 state=closed pointer=4096
+    > open 1
+    ok zone=1 state=open pointer=16384
+    > open 2
+    ok zone=2 state=open pointer=32768
+    > limit open 1
+    rejected bad-limit: 2 zones are open, so close, finish or reset some first
+    > limit active 2
+    rejected bad-limit: 3 zones are active, so finish or reset some first
+    > limit open 2
+    limits max-open=2 max-active=none
+    > limit active 1
+    rejected bad-limit: max-open can't exceed max-active
+    > limit active 3
+    limits max-open=2 max-active=3
+    > close 2
+    ok zone=2 state=empty pointer=32768
+    > limit open 1
+    limits max-open=1 max-active=3
+    > open 0
+    rejected too-many-open: the limit is 1, so close, finish or reset an open zone
+    > report
+    active open=1 closed=0
+    matched batch=1
+    """
+  check_dialogue(four_zones, 1, dialogue)
+}
+
+test "a line that isn't a command is told what was expected" {
+  dialogue = """
+    ready zones=4 zone-size=16384 capacity=12288 block-size=4096
+    > append 0 0
+    rejected bad-command: expected append ZONE OFFSET LENGTH
+    > finish
+    rejected bad-command: expected finish ZONE
+    > reset x y
+    rejected bad-command: expected reset ZONE
+    > append 9 0 4k
+    rejected bad-command: expected a decimal number from 0 to 9223372036854775807
+    > reset -1
+    rejected bad-command: expected a decimal number from 0 to 9223372036854775807
+    > RESET 0
+    rejected bad-command: expected append, open, close, finish, reset, report, limit or end
+    > # a comment
+    rejected bad-command: expected append, open, close, finish, reset, report, limit or end
+    > end
+    matched batch=1
+    > end 1
+    rejected bad-command: expected nothing after end
+    matched batch=2
+    """
+  check_dialogue(four_zones, 1, dialogue)
+}
+
+test "the largest device can be filled to its last zone's capacity" {
+  options = "--zones 7 --zone-size 1317624576693539401 --capacity 1317624576693539400"
+  dialogue = """
+    ready zones=7 zone-size=1317624576693539401 capacity=1317624576693539400 block-size=1
+    > report 6
+    ok zone=6 state=empty pointer=7905747460161236406
+    > append 6 7905747460161236406 9223372036854775807
+    rejected past-capacity: length 9223372036854775807 is more than the 1317624576693539400 bytes left in the zone
+    > append 6 7905747460161236406 1317624576693539400
+    ok zone=6 state=full pointer=9223372036854775806
+    > end
+    matched batch=1
+    >
+    """
+  check_dialogue("{options} --block-size 1", 1, dialogue)
+}
+
+test "blank lines, extra spaces, leading zeros and line endings make no difference" {
+  input = "\nend\nend\r\n \tappend  01\t016384 4096 \r\n \t\nend\n\r\nfinish 1"
+  output = """
+    ready zones=4 zone-size=16384 capacity=12288 block-size=4096
+    matched batch=1
+    matched batch=2
+    ok zone=1 state=open pointer=20480
+    matched batch=3
+    ok zone=1 state=finished pointer=20480
+    matched batch=4
+    """
+  expect run_with(four_zones, input) == CommandResult { stdout: "{output}\n" }
+}
+
+test "an empty input has no batch" {
+  check_dialogue(four_zones, 0, "ready zones=4 zone-size=16384 capacity=12288 block-size=4096")
 }
 
 // The changes that the device has been sent, in order, written as commands. New limits are
