@@ -14,14 +14,14 @@ var states = [...]State{
 	zonedev.Finished: StateFinished,
 }
 
-func DeviceOpen(geometry Geometry) *Device {
+func DeviceOpen(geometry Geometry, limits Limits) *Device {
 	return &Device{zonedev.New(zonedev.Config{
 		ZoneCount: geometry.ZoneCount,
 		ZoneSize:  geometry.ZoneSize,
 		Capacity:  geometry.Capacity,
 		BlockSize: geometry.BlockSize,
-		MaxOpen:   geometry.MaxOpen,
-		MaxActive: geometry.MaxActive,
+		MaxOpen:   limits.MaxOpen,
+		MaxActive: limits.MaxActive,
 	})}
 }
 
@@ -37,8 +37,8 @@ func (d *Device) Finish(zone Int) error { return d.simulated.Finish(zone) }
 
 func (d *Device) Reset(zone Int) error { return d.simulated.Reset(zone) }
 
-func (d *Device) SetLimits(maxOpen *Int, maxActive *Int) error {
-	return d.simulated.SetLimits(maxOpen, maxActive)
+func (d *Device) SetLimits(limits Limits) error {
+	return d.simulated.SetLimits(limits.MaxOpen, limits.MaxActive)
 }
 
 func (d *Device) Report(_ Geometry) []Zone {

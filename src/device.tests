@@ -5,7 +5,7 @@ import tasks
 fn small_geometry() -> Geometry { Geometry(3, 4096, 2048, 512) }
 
 test "the device follows appends, finishes and resets" {
-  var device = Device.open(small_geometry())
+  var device = Device.open(small_geometry(), Limits {})
   device.append(0, 0, 2048)
   device.append(1, 4096, 512)
   device.append(2, 8192, 0)
@@ -22,7 +22,7 @@ test "the device follows appends, finishes and resets" {
 }
 
 test "the device follows opens and closes" {
-  var device = Device.open(small_geometry())
+  var device = Device.open(small_geometry(), Limits {})
   device.open_zone(0)
   device.append(1, 4096, 512)
   device.close_zone(1)
@@ -37,7 +37,7 @@ test "the device follows opens and closes" {
 }
 
 test "the device answers each mistake with a bare status, and changes nothing" {
-  var device = Device.open(small_geometry())
+  var device = Device.open(small_geometry(), Limits {})
   device.append(0, 0, 2048)
   device.finish(2)
   before = device.report(small_geometry())
@@ -58,8 +58,7 @@ test "the device answers each mistake with a bare status, and changes nothing" {
 }
 
 test "the device keeps its limits by itself" {
-  geometry = Geometry(3, 4096, 2048, 512, max_open: 1, max_active: 2)
-  var device = Device.open(geometry)
+  var device = Device.open(small_geometry(), Limits { max_open: 1, max_active: 2 })
   length = each(512, 1536, 2048)
   device.append(0, 0, 512)
   expect device.open_zone(1) fails glue.LibraryError { message: "status 0xbe" }
@@ -73,7 +72,7 @@ test "the device keeps its limits by itself" {
   expect device.open_zone(2) fails glue.LibraryError { message: "status 0xbd" }
   expect device.append(2, 8192, length) fails glue.LibraryError { message: "status 0xbd" }
   device.append(2, 8192, 0)
-  expect device.report(geometry) == [
+  expect device.report(small_geometry()) == [
     Zone { state: :closed, pointer: 512 },
     Zone { state: :open, pointer: 4096 },
     Zone { state: :empty, pointer: 8192 },
@@ -81,7 +80,7 @@ test "the device keeps its limits by itself" {
 }
 
 test "the device frees a zone's room at once, and only once" {
-  var device = Device.open(Geometry(3, 4096, 2048, 512, max_open: 1, max_active: 1))
+  var device = Device.open(small_geometry(), Limits { max_open: 1, max_active: 1 })
   device.open_zone(0)
   match each(0..4) {
     0 => device.append(0, 0, 2048)
@@ -97,32 +96,47 @@ test "the device frees a zone's room at once, and only once" {
 }
 
 test "the device goes by new limits, whether they're its first, higher or lower" {
-  var device = Device.open(small_geometry())
+  var device = Device.open(small_geometry(), Limits {})
   device.append(0, 0, 512)
   before = device.report(small_geometry())
-  device.set_limits(1, none)
+  device.set_limits(Limits { max_open: 1 })
   expect device.report(small_geometry()) == before
   expect device.open_zone(1) fails glue.LibraryError { message: "status 0xbe" }
 
-  device.set_limits(2, 3)
+  device.set_limits(Limits { max_open: 2, max_active: 3 })
   device.open_zone(1)
   device.close_zone(0)
-  device.set_limits(2, 2)
+  device.set_limits(Limits { max_open: 2, max_active: 2 })
   expect device.open_zone(2) fails glue.LibraryError { message: "status 0xbd" }
   device.open_zone(0)
 }
 
 test "the device refuses limits that it couldn't keep, and goes by its old ones" {
-  var device = Device.open(Geometry(5, 4096, 2048, 512, max_open: 3, max_active: 4))
+  var device = Device.open(Geometry(5, 4096, 2048, 512), Limits { max_open: 3, max_active: 4 })
   device.append(0, 0, 512)
   device.close_zone(0)
   device.open_zone(1)
   device.open_zone(2)
-  expect device.set_limits(each(0, -1), 5) fails glue.LibraryError { message: "status 0x02" }
-  expect device.set_limits(none, 0) fails glue.LibraryError { message: "status 0x02" }
-  expect device.set_limits(6, 5) fails glue.LibraryError { message: "status 0x02" }
-  expect device.set_limits(2, 2) fails glue.LibraryError { message: "status 0xbd" }
-  expect device.set_limits(1, 5) fails glue.LibraryError { message: "status 0xbe" }
+  expect device.set_limits(Limits {
+    max_open: each(0, -1),
+    max_active: 5,
+  }) fails glue.LibraryError { message: "status 0x02" }
+
+  expect device.set_limits(Limits { max_active: 0 }) fails glue.LibraryError {
+    message: "status 0x02",
+  }
+
+  expect device.set_limits(Limits { max_open: 6, max_active: 5 }) fails glue.LibraryError {
+    message: "status 0x02",
+  }
+
+  expect device.set_limits(Limits { max_open: 2, max_active: 2 }) fails glue.LibraryError {
+    message: "status 0xbd",
+  }
+
+  expect device.set_limits(Limits { max_open: 1, max_active: 5 }) fails glue.LibraryError {
+    message: "status 0xbe",
+  }
 
   device.open_zone(3)
   expect device.open_zone(0) fails glue.LibraryError { message: "status 0xbe" }
@@ -130,7 +144,7 @@ test "the device refuses limits that it couldn't keep, and goes by its old ones"
 }
 
 fn report_with_first_zone_full(believed: Geometry) -> List<Zone> {
-  var device = Device.open(small_geometry())
+  var device = Device.open(small_geometry(), Limits {})
   device.append(0, 0, 2048)
   device.report(believed)
 }
@@ -152,7 +166,7 @@ test "a report with a pointer outside its zone's capacity, or a missing zone, is
 
 // With blocks of one byte, the second zone's pointer can be put anywhere from 10 to 18.
 fn report_after_writing(length: Int, believed: Geometry) -> List<Zone> {
-  var device = Device.open(Geometry(2, 10, 8, 1))
+  var device = Device.open(Geometry(2, 10, 8, 1), Limits {})
   device.append(1, 10, length)
   device.report(believed)
 }

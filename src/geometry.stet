@@ -1,5 +1,5 @@
-// The shape of a zoned device, and how many of its zones can be in use at once. Every size is in
-// bytes, and every offset counts bytes from the device's start. Zones are numbered from 0.
+// The shape of a zoned device, which never changes. Every size is in bytes, and every offset counts
+// bytes from the device's start. Zones are numbered from 0.
 
 pub type Natural = Int where it >= 0
 pub type Positive = Int where it >= 1
@@ -9,21 +9,17 @@ pub data Geometry {
   zone_size: Positive,
   capacity: Positive,
   block_size: Positive,
-  max_open: Positive?,  // none if there's no limit
-  max_active: Positive?,
 }
   where capacity < zone_size,
     zone_size % block_size == 0,
     capacity % block_size == 0,
-    zone_count.checked_mul(zone_size) is not none,
-    not (max_open is some(open) and max_active is some(active) and open > active)
+    zone_count.checked_mul(zone_size) is not none
 
 pub table Problem     | message: LogLine {
   capacity_too_large  | "the capacity must be smaller than the zone size"
   zone_size_unaligned | "the zone size must be a multiple of the block size"
   capacity_unaligned  | "the capacity must be a multiple of the block size"
   device_too_large    | "the device must be smaller than 2^63 bytes"
-  max_open_too_large  | "--max-open can't exceed --max-active"
 }
 
 pub fn Geometry.new(
@@ -31,23 +27,18 @@ pub fn Geometry.new(
   zone_size: Positive,
   capacity: Positive,
   block_size: Positive,
-  max_open: Positive? = none,
-  max_active: Positive? = none,
 ) -> Geometry {
   claim succeeds
     == (capacity < zone_size
       and zone_size % block_size == 0
       and capacity % block_size == 0
-      and zone_count * zone_size <= Int.max_value()
-      and if max_open is some(open) and max_active is some(active) { open <= active })
+      and zone_count * zone_size <= Int.max_value())
 
   claim if succeeds {
     result.zone_count == zone_count
       and result.zone_size == zone_size
       and result.capacity == capacity
       and result.block_size == block_size
-      and result.max_open == max_open
-      and result.max_active == max_active
   }
 
   claim never panics
@@ -56,11 +47,8 @@ pub fn Geometry.new(
   if zone_size % block_size != 0 { fail Problem.zone_size_unaligned }
   if capacity % block_size != 0 { fail Problem.capacity_unaligned }
   if zone_count.checked_mul(zone_size) is none { fail Problem.device_too_large }
-  if max_open is some(open) and max_active is some(active) and open > active {
-    fail Problem.max_open_too_large
-  }
 
-  Geometry { zone_count, zone_size, capacity, block_size, max_open, max_active }
+  Geometry { zone_count, zone_size, capacity, block_size }
 }
 
 pub fn Geometry.start(self, zone: Natural) -> Natural {
@@ -71,19 +59,9 @@ pub fn Geometry.start(self, zone: Natural) -> Natural {
 }
 
 // The offset at which a zone's writable capacity ends.
-pub fn Geometry.limit(self, zone: Natural) -> Natural {
+pub fn Geometry.capacity_end(self, zone: Natural) -> Natural {
   require zone < @zone_count
   claim result == zone * @zone_size + @capacity
 
   @start(zone) + @capacity
-}
-
-pub Geometry is Shown {
-  fn text(self) -> Text {
-    var text =
-      "zones={@zone_count} zone-size={@zone_size} capacity={@capacity} block-size={@block_size}"
-    if @max_open is some(limit) { text.add(" max-open={limit}") }
-    if @max_active is some(limit) { text.add(" max-active={limit}") }
-    text
-  }
 }

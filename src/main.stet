@@ -7,6 +7,8 @@ import io
 import system { Stdout }
 import ./device { Devices }
 import ./geometry { Geometry, Positive }
+import ./limits { Limits, ValidLimits }
+import ./protocol
 import ./session { DeviceFault, Session }
 import ./tracker { Tracker }
 
@@ -50,8 +52,10 @@ Options is cli.Cli {
   block_size as "--block-size BYTES"
 }
 
-fn track(geometry: Geometry) -> u8 {
-  claim before Session.open(opened) { opened == geometry and Session.open never called }
+fn track(geometry: Geometry, limits: ValidLimits) -> u8 {
+  claim before Session.open(shape, given) {
+    shape == geometry and given == limits and Session.open never called
+  }
 
   // The last batch is ended after the last line, and nothing is answered after a device's fault.
   claim if succeeds { Session.close returned _ and Session.answer never failed }
@@ -71,8 +75,8 @@ fn track(geometry: Geometry) -> u8 {
     }
   }
 
-  var session = Session.open(geometry)
-  Console.print("ready {geometry}")
+  var session = Session.open(geometry, limits)
+  Console.print(protocol.ready(geometry, limits))
   io.each_stdin_line(line => session.answer(line))
   session.close()
 
@@ -93,23 +97,21 @@ fn describe(fault: DeviceFault) -> LogLine {
 }
 
 fn main() -> u8 {
-  claim before track(shape) {
+  claim before track(shape, given) {
     any cli.read<Options> returned asked {
       shape.zone_count == asked.zones
         and shape.zone_size == asked.zone_size
         and shape.capacity == asked.capacity
         and shape.block_size == asked.block_size
-        and shape.max_open == asked.max_open
-        and shape.max_active == asked.max_active
+        and given.max_open == asked.max_open
+        and given.max_active == asked.max_active
     }
   }
 
   claim every cli.read<Options> returned asked {
     (track called)
-      == (Geometry(
-        asked.zones, asked.zone_size, asked.capacity, asked.block_size, asked.max_open,
-        asked.max_active,
-      ) succeeds)
+      == (Geometry(asked.zones, asked.zone_size, asked.capacity, asked.block_size) succeeds
+        and Limits { max_open: asked.max_open, max_active: asked.max_active }.validate() succeeds)
   }
 
   // README.md's exit codes, as numbers, so that a slip in a constant shows too.
@@ -122,14 +124,16 @@ fn main() -> u8 {
   }
 
   options = cli.read<Options>("zonetrack") catch e { return cli.report(e) }
-  geometry = Geometry(
-    options.zones, options.zone_size, options.capacity, options.block_size, options.max_open,
-    options.max_active,
-  ) catch problem {
+  Options { zones, zone_size, capacity, block_size, max_open, max_active } = options
+  geometry = Geometry(zones, zone_size, capacity, block_size) catch problem {
     return io.report(exit_bad_usage, "zonetrack: {problem.message}")
   }
 
-  track(geometry) catch failure {
+  limits = Limits { max_open, max_active }.validate() catch _ {
+    return io.report(exit_bad_usage, "zonetrack: --max-open can't exceed --max-active")
+  }
+
+  track(geometry, limits) catch failure {
     match failure {
       DeviceFault(fault) => io.report(exit_device_fault, "zonetrack: {describe(fault)}")
       io.Error(error) => io.report(exit_bad_usage, "zonetrack: {error}")

@@ -4,7 +4,7 @@ import random
 import system { FakeEnv, FakeLog, FakeStdin, FakeStdout }
 import server/scenarios { CommandResult, run_command }
 import ./mirror { Zone }
-import ./model { Limits, Model, NewLimit, Shape, Step, Target, both_limits }
+import ./model { GivenLimits, Model, NewLimit, Shape, Step, Target, both_limits }
 
 const small = "--zones 3 --zone-size 4096 --capacity 2048 --block-size 512"
 const ready = "ready zones=3 zone-size=4096 capacity=2048 block-size=512\n"
@@ -837,14 +837,14 @@ fn sent_to_device() -> List<Text> {
   finishes = Devices.finish.calls.map(call => (call.start_index, "finish {call.args.zone}"))
   resets = Devices.reset.calls.map(call => (call.start_index, "reset {call.args.zone}"))
   limits = Devices.set_limits.calls.map(call => {
-    (call.start_index, both_limits(call.args.max_open, call.args.max_active))
+    (call.start_index, both_limits(call.args.limits.max_open, call.args.limits.max_active))
   })
 
   changes = appends + opens + closes + finishes + resets + limits
   changes.sorted_by(sent => sent.0).map(sent => sent.1)
 }
 
-fn check_against_model(shape: Shape, limits: Limits, steps: [Step]) {
+fn check_against_model(shape: Shape, limits: GivenLimits, steps: [Step]) {
   var model = Model(shape, limits)
   for step in steps { model.take_step(step) }
   model.end_input()
@@ -877,14 +877,14 @@ fn busy_steps(seed: u64, extra: [Step]) -> List<Step> {
 
 test "they agree with it under limits too" (
   shape: Shape,
-  limits: Limits,
+  limits: GivenLimits,
   steps: List<Step>,
   seed: u64,
 ) {
   check_against_model(shape, limits, busy_steps(seed, []) + steps)
 }
 
-test "they agree with it while the limits change" (shape: Shape, limits: Limits, seed: u64) {
+test "they agree with it while the limits change" (shape: Shape, limits: GivenLimits, seed: u64) {
   var changes = List<Step>()
   for limit in NewLimit.all { changes += [:limit_open(limit), :limit_active(limit)] }
   check_against_model(shape, limits, busy_steps(seed, changes))

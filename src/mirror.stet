@@ -1,12 +1,10 @@
 // The write pointer and state of every zone, and the rules for changing them.
-import ./geometry { Geometry, Natural, Positive }
+import ./geometry { Geometry, Natural }
+import ./limits { LimitKind, Limits, ValidLimits }
 
 // A closed zone is partly written, and has been set aside. An open or closed zone is active.
 pub type State = empty | open | closed | full | finished
 pub data Zone { state: State, pointer: Int }
-
-// Which of max-open and max-active is meant.
-pub type LimitKind = open | active
 
 pub type Rejection =
   | no_such_zone(zone_count: Natural)
@@ -27,6 +25,7 @@ pub type Rejection =
 // The counts are kept so that checking a limit takes no longer when there are more zones.
 pub type Mirror {
   pub readonly geometry: Geometry,
+  pub readonly limits: ValidLimits,
   pub readonly zones: List<Zone>,
   open_count: Int = 0,
   closed_count: Int = 0,
@@ -38,8 +37,8 @@ pub type Mirror {
   claim @open_count == count_in(@zones, :open) and @closed_count == count_in(@zones, :closed)
 
   // No limit is ever exceeded.
-  claim if @geometry.max_open is some(limit) { count_in(@zones, :open) <= limit }
-  claim if @geometry.max_active is some(limit) { count_active(@zones) <= limit }
+  claim if @limits.max_open is some(limit) { count_in(@zones, :open) <= limit }
+  claim if @limits.max_active is some(limit) { count_active(@zones) <= limit }
 
 spec fn count_in(zones: [Zone], state: State) -> Int { zones.count(zone => zone.state == state) }
 
@@ -61,8 +60,8 @@ spec fn Mirror.has_room(self, state: State) -> Bool {
   open_after = count_in(@zones, :open) + if state == :open { 0 } else { 1 }
   active_after = count_active(@zones) + if state is :open | :closed { 0 } else { 1 }
 
-  (if @geometry.max_open is some(limit) { open_after <= limit })
-    and (if @geometry.max_active is some(limit) { active_after <= limit })
+  (if @limits.max_open is some(limit) { open_after <= limit })
+    and (if @limits.max_active is some(limit) { active_after <= limit })
 }
 
 // SPEC.md's conditions for an append, and room for the zone if the append opens it.
@@ -92,8 +91,8 @@ spec fn Mirror.in_use(self, kind: LimitKind) -> Int {
 // Whether both limits would be set, with max-open the larger.
 spec fn Mirror.would_cross(self, kind: LimitKind, limit: Int) -> Bool {
   match kind {
-    :open => @geometry.max_active is some(active) and limit > active
-    :active => @geometry.max_open is some(open) and open > limit
+    :open => @limits.max_active is some(active) and limit > active
+    :active => @limits.max_open is some(open) and open > limit
   }
 }
 
@@ -137,11 +136,11 @@ pub spec fn Mirror.bears_out_open(self, reason: Rejection, number: Int) -> Bool 
     :zone_finished => state == :finished
     :zone_full => state == :full
     :too_many_active(limit) => state == :empty
-      and @geometry.max_active is some(given)
+      and @limits.max_active is some(given)
       and limit == given
       and count_active(@zones) == given
     :too_many_open(limit) => state is :empty | :closed
-      and @geometry.max_open is some(given)
+      and @limits.max_open is some(given)
       and limit == given
       and count_in(@zones, :open) == given
     else => false
@@ -200,17 +199,16 @@ pub spec fn Mirror.shows_close(self, before: Mirror, number: Int) -> Bool {
 
 // Whether that limit has been set, and the other limit, the sizes and every zone are as they were.
 pub spec fn Mirror.shows_limit(self, before: Mirror, kind: LimitKind, limit: Int) -> Bool {
-  was = before.geometry
+  @geometry == before.geometry
+    and @zones == before.zones
+    and is_set(@limits, before.limits, kind, limit)
+}
 
-  @zones == before.zones
-    and @geometry.zone_count == was.zone_count
-    and @geometry.zone_size == was.zone_size
-    and @geometry.capacity == was.capacity
-    and @geometry.block_size == was.block_size
-    and match kind {
-      :open => @geometry.max_open == limit and @geometry.max_active == was.max_active
-      :active => @geometry.max_active == limit and @geometry.max_open == was.max_open
-    }
+pub spec fn is_set(limits: Limits, before: Limits, kind: LimitKind, limit: Int) -> Bool {
+  match kind {
+    :open => limits.max_open == limit and limits.max_active == before.max_active
+    :active => limits.max_active == limit and limits.max_open == before.max_open
+  }
 }
 
 // Whether every pointer is where it was, and every full or finished zone still is so.
@@ -223,15 +221,17 @@ spec fn Mirror.keeps_written(self, before: Mirror) -> Bool {
 
 pub spec fn Mirror.differs_only_at(self, before: Mirror, number: Int) -> Bool {
   @geometry == before.geometry
+    and @limits == before.limits
     and @zones.size == before.zones.size
     and every other in 0..@zones.size { other == number or @zones[other] == before.zones[other] }
 }
 
-pub fn Mirror.new(geometry: Geometry) -> Mirror {
-  claim result.geometry == geometry and every zone in result.zones { zone.state == :empty }
+pub fn Mirror.new(geometry: Geometry, limits: ValidLimits) -> Mirror {
+  claim result.geometry == geometry and result.limits == limits
+  claim every zone in result.zones { zone.state == :empty }
 
   zones = List.filled_by(geometry.zone_count, number => empty_zone(geometry, number))
-  Mirror { geometry, zones }
+  Mirror { geometry, limits, zones }
 }
 
 fn empty_zone(geometry: Geometry, number: Natural) -> Zone {
@@ -269,11 +269,11 @@ fn check_writable(state: State) {
 
 // Fails with the first limit that leaves no room to open a zone that's in this state.
 fn Mirror.check_room(self, state: State) {
-  if state == :empty and @geometry.max_active is some(limit) {
+  if state == :empty and @limits.max_active is some(limit) {
     if @open_count + @closed_count >= limit { fail Rejection.too_many_active(limit) }
   }
 
-  if state is :empty | :closed and @geometry.max_open is some(limit) {
+  if state is :empty | :closed and @limits.max_open is some(limit) {
     if @open_count >= limit { fail Rejection.too_many_open(limit) }
   }
 }
@@ -291,7 +291,7 @@ fn Mirror.check_append(self, number: Natural, offset: Natural, length: Natural) 
   }
 
   if length % block_size != 0 { fail Rejection.misaligned_length(length, block_size) }
-  room = @geometry.limit(number) - zone.pointer
+  room = @geometry.capacity_end(number) - zone.pointer
   if length > room { fail Rejection.past_capacity(length, room) }
 
   // Any bytes open the zone, even if they then fill it.
@@ -332,7 +332,7 @@ pub fn Mirror.append(edit self, number: Natural, offset: Natural, length: Natura
   if length == 0 { return }  // An empty or closed zone stays so.
 
   pointer = offset + length
-  state: State = if pointer == @geometry.limit(number) { :full } else { :open }
+  state: State = if pointer == @geometry.capacity_end(number) { :full } else { :open }
   @put(number, Zone { state, pointer })
 }
 
@@ -399,26 +399,22 @@ pub fn Mirror.reset(edit self, number: Natural) {
   @put(number, empty_zone(@geometry, number))
 }
 
-pub fn Mirror.set_limit(edit self, kind: LimitKind, number: Natural) {
-  claim succeeds == (old self).allows_limit(kind, number)
+pub fn Mirror.set_limit(edit self, kind: LimitKind, limit: Natural) {
+  claim succeeds == (old self).allows_limit(kind, limit)
   claim if fails reason {
-    (old self).bears_out_limit(reason, kind, number) and self == old self
+    (old self).bears_out_limit(reason, kind, limit) and self == old self
   }
 
-  claim if succeeds { @shows_limit(old self, kind, number) }
+  claim if succeeds { @shows_limit(old self, kind, limit) }
   claim @keeps_written(old self)
   claim never panics
 
-  limit = Positive.of(number) else fail Rejection.zero_limit
-  max_open: Positive? = if kind == :open { limit } else { @geometry.max_open }
-  max_active: Positive? = if kind == :active { limit } else { @geometry.max_active }
-  if max_open is some(open) and max_active is some(active) and open > active {
-    fail Rejection.open_exceeds_active
-  }
+  if limit == 0 { fail Rejection.zero_limit }
+  limits = @limits.with_limit(kind, limit).validate() catch _ { fail Rejection.open_exceeds_active }
 
   // A limit is never exceeded and nothing closes by itself, so the zones have to be freed first.
   in_use = if kind == :open { @open_count } else { @open_count + @closed_count }
   if in_use > limit { fail Rejection.limit_below_use(kind, in_use) }
 
-  @geometry = Geometry { ..@geometry, max_open, max_active }
+  @limits = limits
 }

@@ -1,5 +1,7 @@
 // Three zones of eight blocks, four of which are writable. Zone 1 is written from 4096 to 6144.
-fn small_mirror() -> Mirror { Mirror(Geometry(3, 4096, 2048, 512)) }
+fn small_mirror(limits: ValidLimits = Limits {}) -> Mirror {
+  Mirror(Geometry(3, 4096, 2048, 512), limits)
+}
 
 test "appends take a zone from empty through open to full" {
   var mirror = small_mirror()
@@ -95,7 +97,7 @@ test "a full or finished zone can't be opened, and only an active one can be clo
 
 // Both limits are used up: zone 0 is closed, zone 1 is open, and zone 2 is empty.
 fn crowded_mirror() -> Mirror {
-  var mirror = Mirror(Geometry(3, 4096, 2048, 512, max_open: 1, max_active: 2))
+  var mirror = small_mirror(Limits { max_open: 1, max_active: 2 })
   mirror.append(0, 0, 512)
   mirror.close_zone(0)
   mirror.append(1, 4096, 512)
@@ -154,7 +156,8 @@ test "a raised limit makes room at once, and leaves the other limit and the zone
   mirror.set_limit(:active, 3)
   expect mirror.open_zone(2) fails :too_many_open(1)
   mirror.set_limit(:open, 2)
-  expect mirror.geometry == Geometry(3, 4096, 2048, 512, max_open: 2, max_active: 3)
+  expect mirror.limits == Limits { max_open: 2, max_active: 3 }
+  expect mirror.geometry == crowded_mirror().geometry
   expect mirror.zones == crowded_mirror().zones
 
   mirror.open_zone(2)
@@ -176,7 +179,7 @@ test "a limit can be set to just what's in use, but no lower" {
 }
 
 test "a limit of 0 is rejected first, and then limits that cross, before what's in use" {
-  var mirror = Mirror(Geometry(3, 4096, 2048, 512, max_open: 2, max_active: 2))
+  var mirror = small_mirror(Limits { max_open: 2, max_active: 2 })
   mirror.open_zone(0)
   mirror.open_zone(1)
   before = copy mirror

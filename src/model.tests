@@ -22,16 +22,16 @@ pub type HalfBlocks = Int where 0 <= it <= 10
 // A zone is its capacity and then a gap that can't be written.
 pub data Shape { zone_count: ZoneCount, block_size: BlockSize, capacity: Blocks, gap: Blocks }
 
-pub table Limits | max_open: Int? | max_active: Int? {
-  unlimited      | none           | none
-  one_open       | 1              | none
-  two_open       | 2              | none
-  one_active     | none           | 1
-  two_active     | none           | 2
-  one_of_one     | 1              | 1
-  one_of_two     | 1              | 2
-  two_of_two     | 2              | 2
-  two_of_most    | 2              | Int.max_value()
+pub table GivenLimits | max_open: Int? | max_active: Int? {
+  unlimited           | none           | none
+  one_open            | 1              | none
+  two_open            | 2              | none
+  one_active          | none           | 1
+  two_active          | none           | 2
+  one_of_one          | 1              | 1
+  one_of_two          | 1              | 2
+  two_of_two          | 2              | 2
+  two_of_most         | 2              | Int.max_value()
 }
 
 pub table NewLimit | value: Int {
@@ -87,7 +87,7 @@ pub type Model {
   zone_size: Int,
   capacity: Int,
   block_size: Int,
-  limits: Limits,  // those that the options give
+  limits: GivenLimits,  // those that the options give
   max_open: Int?,
   max_active: Int?,
   written: Map<Int, Int> = Map(),
@@ -101,7 +101,7 @@ pub type Model {
   pub readonly has_rejected: Bool = false,
 }
 
-pub fn Model.new(shape: Shape, limits: Limits) -> Model {
+pub fn Model.new(shape: Shape, limits: GivenLimits) -> Model {
   zone_count = shape.zone_count.value
   block_size = shape.block_size.value
   capacity = shape.capacity * block_size

@@ -1,6 +1,7 @@
 // The lines that the developer's program sends, and the replies that it gets.
 import ./geometry { Geometry, Natural }
-import ./mirror { LimitKind, Rejection, Zone }
+import ./limits { LimitKind, Limits }
+import ./mirror { Rejection, Zone }
 import ./tracker { Difference }
 
 pub type Command =
@@ -61,6 +62,14 @@ fn number(word: Str) -> Natural {
   Natural.of(digits) else fail BadCommand.bad_number
 }
 
+pub fn ready(geometry: Geometry, limits: Limits) -> Text {
+  var text = "ready zones={geometry.zone_count} zone-size={geometry.zone_size}"
+    + " capacity={geometry.capacity} block-size={geometry.block_size}"
+  if limits.max_open is some(limit) { text.add(" max-open={limit}") }
+  if limits.max_active is some(limit) { text.add(" max-active={limit}") }
+  text
+}
+
 pub fn accepted(zone_number: Int, zone: Zone) -> Text {
   "ok zone={zone_number} state={zone.state.name} pointer={zone.pointer}"
 }
@@ -73,9 +82,8 @@ fn listed(zones: [Int]) -> Text {
   if zones.is_empty() { "none" } else { zones.map(zone => "{zone}").join(",") }
 }
 
-pub fn limits(geometry: Geometry) -> Text {
-  "limits max-open={limit_or_none(geometry.max_open)}"
-    + " max-active={limit_or_none(geometry.max_active)}"
+pub fn new_limits(limits: Limits) -> Text {
+  "limits max-open={limit_or_none(limits.max_open)} max-active={limit_or_none(limits.max_active)}"
 }
 
 fn limit_or_none(limit: Int?) -> Text {

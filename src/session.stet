@@ -2,6 +2,7 @@
 import glue
 import ./device { Devices }
 import ./geometry { Geometry, Natural }
+import ./limits { ValidLimits }
 import ./mirror { Mirror, Rejection }
 import ./protocol { Command }
 import ./tracker { Tracker }
@@ -96,7 +97,7 @@ spec fn Session.has_carried_out(self, command: Command, before: Mirror) -> Bool 
       replies() == [protocol.active(before.zones_in(:open), before.zones_in(:closed))]
     :limit(kind, limit) => @has_sent_limits()
       and @tracker.mirror.shows_limit(before, kind, limit)
-      and replies() == [protocol.limits(@tracker.mirror.geometry)]
+      and replies() == [protocol.new_limits(@tracker.mirror.limits)]
     :end_batch => false
   }
 }
@@ -108,10 +109,7 @@ spec fn Session.has_confirmed(self, zone: Natural, before: Mirror) -> Bool {
 }
 
 spec fn Session.has_sent_limits(self) -> Bool {
-  any Devices.set_limits(_, max_open, max_active) returned _ {
-    max_open == @tracker.mirror.geometry.max_open
-      and max_active == @tracker.mirror.geometry.max_active
-  }
+  any Devices.set_limits(_, sent) returned _ { sent == @tracker.mirror.limits }
 }
 
 // The device was asked, and the session goes on only if it equals the mirror. Then the one reply is
@@ -128,12 +126,12 @@ spec fn Session.has_compared(self, goes_on: Bool) -> Bool {
     }
 }
 
-pub fn Session.open(geometry: Geometry) -> Session {
-  claim result.tracker.mirror.geometry == geometry
+pub fn Session.open(geometry: Geometry, limits: ValidLimits) -> Session {
+  claim result.tracker.mirror.geometry == geometry and result.tracker.mirror.limits == limits
   claim every zone in result.tracker.mirror.zones { zone.state == :empty }
   claim not result.is_in_batch and not result.has_rejected and result.batches_ended == 0
 
-  Session { tracker: Tracker.open(geometry) }
+  Session { tracker: Tracker.open(geometry, limits) }
 }
 
 pub fn Session.answer(edit self, line: [u8]) {
@@ -258,7 +256,7 @@ fn Session.run(edit self, command: Command) {
     )
     :limit(kind, limit) => {
       @tracker.set_limit(kind, limit)
-      return Console.print(protocol.limits(@tracker.mirror.geometry))
+      return Console.print(protocol.new_limits(@tracker.mirror.limits))
     }
     :end_batch => return @end_batch()
   }

@@ -1,7 +1,8 @@
 // A device together with its mirror. Every change goes through the mirror's rules first.
 import ./device { Device, Devices }
 import ./geometry { Geometry, Natural }
-import ./mirror { LimitKind, Mirror, Rejection, Zone }
+import ./limits { LimitKind, ValidLimits }
+import ./mirror { Mirror, Rejection, Zone }
 
 // A change fails with a Rejection if the mirror refuses it, and the tracker can go on. If the
 // device refuses it, that's a glue.LibraryError, and the mirror is no longer to be trusted.
@@ -9,12 +10,12 @@ pub type Tracker { pub readonly mirror: Mirror, device: Device }
 
 pub data Difference { number: Int, mirrored: Zone, reported: Zone }
 
-pub fn Tracker.open(geometry: Geometry) -> Tracker {
-  claim result.mirror.geometry == geometry
+pub fn Tracker.open(geometry: Geometry, limits: ValidLimits) -> Tracker {
+  claim result.mirror.geometry == geometry and result.mirror.limits == limits
   claim every zone in result.mirror.zones { zone.state == :empty }
-  claim before Devices.open(shape) { shape == geometry }
+  claim before Devices.open(shape, given) { shape == geometry and given == limits }
 
-  Tracker { mirror: Mirror(geometry), device: Device.open(geometry) }
+  Tracker { mirror: Mirror(geometry, limits), device: Device.open(geometry, limits) }
 }
 
 pub fn Tracker.append(edit self, number: Natural, offset: Natural, length: Natural) {
@@ -123,10 +124,7 @@ pub fn Tracker.reset(edit self, number: Natural) {
 }
 
 pub fn Tracker.set_limit(edit self, kind: LimitKind, limit: Natural) {
-  claim every Devices.set_limits(_, max_open, max_active) returned _ {
-    max_open == @mirror.geometry.max_open and max_active == @mirror.geometry.max_active
-  }
-
+  claim every Devices.set_limits(_, sent) returned _ { sent == @mirror.limits }
   claim Devices.set_limits.calls.size == if (old @mirror).allows_limit(kind, limit) { 1 } else { 0 }
   claim never uses Devices except [Devices.set_limits]
   claim succeeds == (Devices.set_limits returned _)
@@ -139,7 +137,7 @@ pub fn Tracker.set_limit(edit self, kind: LimitKind, limit: Natural) {
   claim if succeeds { @mirror.shows_limit(old @mirror, kind, limit) }
 
   @mirror.set_limit(kind, limit)
-  @device.set_limits(@mirror.geometry.max_open, @mirror.geometry.max_active)
+  @device.set_limits(@mirror.limits)
 }
 
 // Asks the device about every zone, since a faulty one may move a zone that nobody touched.

@@ -1,8 +1,11 @@
 // These tests use the real Go device, apart from the answers that they set.
 import glue
 import random
+import ./limits { Limits }
 
-fn small_tracker() -> Tracker { Tracker.open(Geometry(3, 4096, 2048, 512)) }
+fn small_tracker(limits: ValidLimits = Limits {}) -> Tracker {
+  Tracker.open(Geometry(3, 4096, 2048, 512), limits)
+}
 
 test "a zone's reset reaches the device before its next append" {
   var tracker = small_tracker()
@@ -94,7 +97,7 @@ test "the device's refusal is passed on" {
 
 // The device is asked directly, since the mirror would refuse first.
 test "the device goes by a changed limit, and keeps the other" {
-  var tracker = Tracker.open(Geometry(3, 4096, 2048, 512, max_active: 2))
+  var tracker = small_tracker(Limits { max_active: 2 })
   tracker.append(0, 0, 512)
   tracker.set_limit(:open, 1)
   expect tracker.device.open_zone(1) fails glue.LibraryError { message: "status 0xbe" }
@@ -115,11 +118,12 @@ const limit_changes: List<Change> = [:limit(:open), :limit(:active)]
 // Behind the mirror, a device that ignored a limit would never be found out. So here each gets
 // every change, whatever the other said.
 test "the device refuses just what the mirror does" (seed: u64) {
-  limits: List<(Int?, Int?)> = [(1, none), (2, none), (none, 1), (none, 2), (1, 2), (2, 2), (2, 3)]
+  pairs: List<(Int?, Int?)> = [(1, none), (2, none), (none, 1), (none, 2), (1, 2), (2, 2), (2, 3)]
   var rng = random.new(seed)
-  (max_open, max_active) = limits[rng.below(limits.size)]
-  geometry = Geometry(4, 3, 2, 1, max_open, max_active)
-  var mirror = Mirror(geometry), device = Device.open(geometry)
+  (max_open, max_active) = pairs[rng.below(pairs.size)]
+  geometry = Geometry(4, 3, 2, 1)
+  given = Limits { max_open, max_active }
+  var mirror = Mirror(geometry, given), device = Device.open(geometry, given)
 
   // The limits stay as they were given for 200 steps, and then they change too.
   for step in 0..400 {
@@ -128,7 +132,7 @@ test "the device refuses just what the mirror does" (seed: u64) {
     change = choices[rng.below(choices.size)]
     pointer = mirror.zones[zone].pointer
     limit = rng.below(5)
-    before = mirror.geometry
+    before = mirror.limits
     var mirror_refused = false, device_refused = false
 
     match change {
@@ -148,8 +152,8 @@ test "the device refuses just what the mirror does" (seed: u64) {
       :close => device.close_zone(zone)
       :finish => device.finish(zone)
       :reset => device.reset(zone)
-      :limit(:open) => device.set_limits(limit, before.max_active)
-      :limit(:active) => device.set_limits(before.max_open, limit)
+      :limit(:open) => device.set_limits(Limits { ..before, max_open: limit })
+      :limit(:active) => device.set_limits(Limits { ..before, max_active: limit })
     } catch _ {
       device_refused = true
     }
