@@ -42,10 +42,10 @@ spec fn has_device_refused() -> Bool {
 // Whether the command is a change or a report that the mirror's rules allow.
 spec fn is_allowed(command: Command, before: Mirror) -> Bool {
   match command {
-    :append(zone, offset, length) => before.allows(zone, offset, length)
+    :append(zone, offset, length) => before.allows_append(zone, offset, length)
     :open(zone) => before.allows_open(zone)
     :close(zone) => before.allows_close(zone)
-    :finish(zone) | :reset(zone) | :report(zone) => zone < before.zones.size
+    :finish(zone) | :reset(zone) | :report(zone) => before.has_zone(zone)
     :report_active => true
     :limit(kind, limit) => before.allows_limit(kind, limit)
     :end_batch => false
@@ -61,7 +61,7 @@ spec fn is_rejected(line: [u8], before: Mirror) -> Bool {
 
 spec fn is_true_reason(reason: Rejection, command: Command, before: Mirror) -> Bool {
   match command {
-    :append(zone, offset, length) => before.bears_out(reason, zone, offset, length)
+    :append(zone, offset, length) => before.bears_out_append(reason, zone, offset, length)
     :open(zone) => before.bears_out_open(reason, zone)
     :close(zone) => before.bears_out_close(reason, zone)
     :finish(zone) | :reset(zone) | :report(zone) => before.bears_out_missing(reason, zone)
@@ -74,9 +74,8 @@ spec fn is_true_reason(reason: Rejection, command: Command, before: Mirror) -> B
 // A report's one reply is what the mirror holds. So is a limit's, and the device took just that.
 spec fn Session.has_carried_out(self, command: Command, before: Mirror) -> Bool {
   match command {
-    :append(zone, offset, length) => Devices.append returned _
+    :append(zone, _, length) => Devices.append returned _
       and @has_confirmed(zone, before)
-      and @tracker.mirror.zones[zone].pointer == offset + length
       and @tracker.mirror.shows_append(before, zone, length)
     :open(zone) => Devices.open_zone returned _
       and @has_confirmed(zone, before)
@@ -86,12 +85,10 @@ spec fn Session.has_carried_out(self, command: Command, before: Mirror) -> Bool 
       and @tracker.mirror.shows_close(before, zone)
     :finish(zone) => Devices.finish returned _
       and @has_confirmed(zone, before)
-      and @tracker.mirror.zones[zone].pointer == before.zones[zone].pointer
-      and @tracker.mirror.zones[zone].state == :finished
+      and @tracker.mirror.shows_finish(before, zone)
     :reset(zone) => Devices.reset returned _
       and @has_confirmed(zone, before)
-      and @tracker.mirror.zones[zone].pointer == zone * before.geometry.zone_size
-      and @tracker.mirror.zones[zone].state == :empty
+      and @tracker.mirror.shows_reset(zone)
     :report(zone) => @has_confirmed(zone, before)
     :report_active =>
       replies() == [protocol.active(before.zones_in(:open), before.zones_in(:closed))]
@@ -103,7 +100,7 @@ spec fn Session.has_carried_out(self, command: Command, before: Mirror) -> Bool 
 }
 
 spec fn Session.has_confirmed(self, zone: Natural, before: Mirror) -> Bool {
-  zone < before.zones.size
+  before.has_zone(zone)
     and @tracker.mirror.differs_only_at(before, zone)
     and replies() == [protocol.accepted(zone, @tracker.mirror.zones[zone])]
 }

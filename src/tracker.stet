@@ -20,23 +20,22 @@ pub fn Tracker.open(geometry: Geometry, limits: ValidLimits) -> Tracker {
 
 pub fn Tracker.append(edit self, number: Natural, offset: Natural, length: Natural) {
   claim before Devices.append(_, sent_zone, sent_offset, sent_length) {
-    (old @mirror).allows(number, offset, length)
+    (old @mirror).allows_append(number, offset, length)
       and sent_zone == number
       and sent_offset == offset
       and sent_length == length
   }
 
   claim Devices.append.calls.size
-    == if (old @mirror).allows(number, offset, length) { 1 } else { 0 }
+    == if (old @mirror).allows_append(number, offset, length) { 1 } else { 0 }
   claim never uses Devices except [Devices.append]
   claim succeeds == (Devices.append returned _)
 
-  claim (fails Rejection(_)) == not (old @mirror).allows(number, offset, length)
+  claim (fails Rejection(_)) == not (old @mirror).allows_append(number, offset, length)
   claim if fails Rejection(reason) {
-    (old @mirror).bears_out(reason, number, offset, length) and @mirror == old @mirror
+    (old @mirror).bears_out_append(reason, number, offset, length) and @mirror == old @mirror
   }
 
-  claim if succeeds { @mirror.zones[number].pointer == offset + length }
   claim if succeeds { @mirror.shows_append(old @mirror, number, length) }
   claim @mirror.differs_only_at(old @mirror, number)
 
@@ -82,19 +81,16 @@ pub fn Tracker.close_zone(edit self, number: Natural) {
 
 pub fn Tracker.finish(edit self, number: Natural) {
   claim before Devices.finish(_, sent_zone) { sent_zone == number }
-  claim Devices.finish.calls.size == if number < @mirror.zones.size { 1 } else { 0 }
+  claim Devices.finish.calls.size == if (old @mirror).has_zone(number) { 1 } else { 0 }
   claim never uses Devices except [Devices.finish]
   claim succeeds == (Devices.finish returned _)
 
-  claim (fails Rejection(_)) == (number >= @mirror.zones.size)
+  claim (fails Rejection(_)) == not (old @mirror).has_zone(number)
   claim if fails Rejection(reason) {
-    @mirror.bears_out_missing(reason, number) and @mirror == old @mirror
+    (old @mirror).bears_out_missing(reason, number) and @mirror == old @mirror
   }
 
-  claim if succeeds {
-    @mirror.zones[number] == Zone { ..(old @mirror.zones)[number], state: :finished }
-  }
-
+  claim if succeeds { @mirror.shows_finish(old @mirror, number) }
   claim @mirror.differs_only_at(old @mirror, number)
 
   @mirror.finish(number)
@@ -103,20 +99,16 @@ pub fn Tracker.finish(edit self, number: Natural) {
 
 pub fn Tracker.reset(edit self, number: Natural) {
   claim before Devices.reset(_, sent_zone) { sent_zone == number }
-  claim Devices.reset.calls.size == if number < @mirror.zones.size { 1 } else { 0 }
+  claim Devices.reset.calls.size == if (old @mirror).has_zone(number) { 1 } else { 0 }
   claim never uses Devices except [Devices.reset]
   claim succeeds == (Devices.reset returned _)
 
-  claim (fails Rejection(_)) == (number >= @mirror.zones.size)
+  claim (fails Rejection(_)) == not (old @mirror).has_zone(number)
   claim if fails Rejection(reason) {
-    @mirror.bears_out_missing(reason, number) and @mirror == old @mirror
+    (old @mirror).bears_out_missing(reason, number) and @mirror == old @mirror
   }
 
-  claim if succeeds {
-    @mirror.zones[number].state == :empty
-      and @mirror.zones[number].pointer == number * @mirror.geometry.zone_size
-  }
-
+  claim if succeeds { @mirror.shows_reset(number) }
   claim @mirror.differs_only_at(old @mirror, number)
 
   @mirror.reset(number)
