@@ -13,20 +13,15 @@ import ./session { DeviceFault, Session }
 import ./tracker { Tracker }
 
 // No change reaches the device without passing the mirror's rules.
-claim never uses Devices.append except [Tracker.append]
-claim never uses Devices.open_zone except [Tracker.open_zone]
-claim never uses Devices.close_zone except [Tracker.close_zone]
-claim never uses Devices.finish except [Tracker.finish]
-claim never uses Devices.reset except [Tracker.reset]
-claim never uses Devices.set_limits except [Tracker.set_limit]
+claim never uses Devices.append except [Tracker.apply]
+claim never uses Devices.open_zone except [Tracker.apply]
+claim never uses Devices.close_zone except [Tracker.apply]
+claim never uses Devices.finish except [Tracker.apply]
+claim never uses Devices.reset except [Tracker.apply]
+claim never uses Devices.set_limits except [Tracker.apply]
 
 // Nothing is changed unless a line asks for it.
-claim never uses Tracker.append except [Session.answer]
-claim never uses Tracker.open_zone except [Session.answer]
-claim never uses Tracker.close_zone except [Session.answer]
-claim never uses Tracker.finish except [Session.answer]
-claim never uses Tracker.reset except [Session.answer]
-claim never uses Tracker.set_limit except [Session.answer]
+claim never uses Tracker.apply except [Session.answer]
 
 const exit_rejected: u8 = 1
 const exit_bad_usage: u8 = 2

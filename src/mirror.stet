@@ -13,6 +13,14 @@ import ./limits { LimitKind, Limits, ValidLimits }
 pub type State = empty | open | closed | full | finished
 pub data Zone { state: State, pointer: Int }
 
+pub type Change =
+  | append(zone: Natural, offset: Natural, length: Natural)
+  | open(zone: Natural)
+  | close(zone: Natural)
+  | finish(zone: Natural)
+  | reset(zone: Natural)
+  | limit(LimitKind, limit: Natural)
+
 pub type Rejection =
   | no_such_zone(zone_count: Natural)
   | zone_finished
@@ -55,6 +63,24 @@ pub fn Mirror.new(geometry: Geometry, limits: ValidLimits) -> Mirror {
   Mirror { geometry, limits, zones }
 }
 
+// These claims are the rule for every change. One that's about a single kind is in that kind's
+// file.
+pub fn Mirror.apply(edit self, change: Change) {
+  claim succeeds == (old self).allows(change)
+  claim if fails reason { (old self).bears_out(reason, change) and self == old self }
+  claim if succeeds { @shows(old self, change) }
+  claim never panics
+
+  match change {
+    :append(number, offset, length) => @append(number, offset, length)
+    :open(number) => @open_zone(number)
+    :close(number) => @close_zone(number)
+    :finish(number) => @finish(number)
+    :reset(number) => @reset(number)
+    :limit(kind, limit) => @set_limit(kind, limit)
+  }
+}
+
 fn empty_zone(geometry: Geometry, number: Natural) -> Zone {
   Zone { state: :empty, pointer: geometry.start(number) }
 }
@@ -95,7 +121,39 @@ fn Mirror.put(edit self, number: Natural, zone: Zone) {
   @zones[number] = zone
 }
 
-// The rest are terms that the claims on several changes share.
+// The rest are terms for claims. The first three pick the rule that goes with a change.
+pub spec fn Mirror.allows(self, change: Change) -> Bool {
+  match change {
+    :append(number, offset, length) => @allows_append(number, offset, length)
+    :open(number) => @allows_open(number)
+    :close(number) => @allows_close(number)
+    :finish(number) | :reset(number) => @has_zone(number)
+    :limit(kind, limit) => @allows_limit(kind, limit)
+  }
+}
+
+pub spec fn Mirror.bears_out(self, reason: Rejection, change: Change) -> Bool {
+  match change {
+    :append(number, offset, length) => @bears_out_append(reason, number, offset, length)
+    :open(number) => @bears_out_open(reason, number)
+    :close(number) => @bears_out_close(reason, number)
+    :finish(number) | :reset(number) => @bears_out_missing(reason, number)
+    :limit(kind, limit) => @bears_out_limit(reason, kind, limit)
+  }
+}
+
+pub spec fn Mirror.shows(self, before: Mirror, change: Change) -> Bool {
+  match change {
+    :append(number, _, length) =>
+      @shows_append(before, number, length) and @differs_only_at(before, number)
+    :open(number) => @shows_open(before, number) and @differs_only_at(before, number)
+    :close(number) => @shows_close(before, number) and @differs_only_at(before, number)
+    :finish(number) => @shows_finish(before, number) and @differs_only_at(before, number)
+    :reset(number) => @shows_reset(number) and @differs_only_at(before, number)
+    :limit(kind, limit) => @shows_limit(before, kind, limit)
+  }
+}
+
 pub spec fn Mirror.has_zone(self, number: Int) -> Bool { 0 <= number < @zones.size }
 
 spec fn count_in(zones: [Zone], state: State) -> Int { zones.count(zone => zone.state == state) }
@@ -126,7 +184,7 @@ spec fn Mirror.keeps_written(self, before: Mirror) -> Bool {
   }
 }
 
-pub spec fn Mirror.differs_only_at(self, before: Mirror, number: Int) -> Bool {
+spec fn Mirror.differs_only_at(self, before: Mirror, number: Int) -> Bool {
   @geometry == before.geometry
     and @limits == before.limits
     and @zones.size == before.zones.size

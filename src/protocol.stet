@@ -1,19 +1,10 @@
 // The lines that the developer's program sends, and the replies that it gets.
 import ./geometry { Geometry, Natural }
-import ./limits { LimitKind, Limits }
-import ./mirror { Rejection, Zone }
+import ./limits { Limits }
+import ./mirror { Change, Rejection, Zone }
 import ./tracker { Difference }
 
-pub type Command =
-  | append(zone: Natural, offset: Natural, length: Natural)
-  | open(zone: Natural)
-  | close(zone: Natural)
-  | finish(zone: Natural)
-  | reset(zone: Natural)
-  | report(zone: Natural)
-  | report_active
-  | limit(LimitKind, zones: Natural)
-  | end_batch
+pub type Command = change(Change) | report(zone: Natural) | report_active | end_batch
 
 pub table BadCommand | message: Str {
   unknown            | "expected append, open, close, finish, reset, report, limit or end"
@@ -35,15 +26,16 @@ pub fn parse(line: [u8]) -> Command? {
 
   match line.utf8_lossy().words().list() {
     [] => none
-    ["append", zone, offset, length] => :append(number(zone), number(offset), number(length))
-    ["open", zone] => :open(number(zone))
-    ["close", zone] => :close(number(zone))
-    ["finish", zone] => :finish(number(zone))
-    ["reset", zone] => :reset(number(zone))
+    ["append", zone, offset, length] =>
+      :change(:append(number(zone), number(offset), number(length)))
+    ["open", zone] => :change(:open(number(zone)))
+    ["close", zone] => :change(:close(number(zone)))
+    ["finish", zone] => :change(:finish(number(zone)))
+    ["reset", zone] => :change(:reset(number(zone)))
     ["report", zone] => :report(number(zone))
     ["report"] => :report_active
-    ["limit", "open", zones] => :limit(:open, number(zones))
-    ["limit", "active", zones] => :limit(:active, number(zones))
+    ["limit", "open", limit] => :change(:limit(:open, number(limit)))
+    ["limit", "active", limit] => :change(:limit(:active, number(limit)))
     ["end"] => :end_batch
     ["append", ..] => fail BadCommand.append_usage
     ["open", ..] => fail BadCommand.open_usage

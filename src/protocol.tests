@@ -1,6 +1,6 @@
-expect parse("append 1 4096 512") == :append(1, 4096, 512)
-expect parse(" \tfinish   02 ") == :finish(2)
-expect parse("reset 9223372036854775807") == :reset(Int.max_value())
+expect parse("append 1 4096 512") == :change(:append(1, 4096, 512))
+expect parse(" \tfinish   02 ") == :change(:finish(2))
+expect parse("reset 9223372036854775807") == :change(:reset(Int.max_value()))
 expect parse("report 2") == :report(2)
 expect parse(" report ") == :report_active
 expect parse("end") == :end_batch
@@ -36,23 +36,23 @@ test "a number is decimal digits that fit in 63 bits" {
 }
 
 test "any append reads back" (zone: Natural, offset: Natural, length: Natural) {
-  expect parse("append {zone} {offset} {length}") == :append(zone, offset, length)
+  expect parse("append {zone} {offset} {length}") == :change(:append(zone, offset, length))
 }
 
 test "any finish or reset reads back" (zone: Natural) {
-  expect parse("finish {zone}") == :finish(zone)
-  expect parse("reset {zone}") == :reset(zone)
+  expect parse("finish {zone}") == :change(:finish(zone))
+  expect parse("reset {zone}") == :change(:reset(zone))
 }
 
 test "any open, close or report reads back" (zone: Natural) {
-  expect parse("open {zone}") == :open(zone)
-  expect parse("close {zone}") == :close(zone)
+  expect parse("open {zone}") == :change(:open(zone))
+  expect parse("close {zone}") == :change(:close(zone))
   expect parse("report {zone}") == :report(zone)
 }
 
 test "any limit reads back" (zones: Natural) {
-  expect parse("limit open {zones}") == :limit(:open, zones)
-  expect parse("limit active {zones}") == :limit(:active, zones)
+  expect parse("limit open {zones}") == :change(:limit(:open, zones))
+  expect parse("limit active {zones}") == :change(:limit(:active, zones))
 }
 
 table Verb | operands: Int | usage: Str {

@@ -3,7 +3,7 @@ import glue
 import ./device { Devices }
 import ./geometry { Geometry, Natural }
 import ./limits { ValidLimits }
-import ./mirror { Mirror, Rejection }
+import ./mirror { Change, Mirror, Rejection }
 import ./protocol { Command }
 import ./tracker { Tracker }
 
@@ -21,33 +21,12 @@ pub type DeviceFault = refused(line_number: Int, status: Text) | mismatch(batch:
 // The spec functions below are terms for the claims on `answer` and `close`.
 spec fn replies() -> [Text] { Console.print.calls.map(call => call.args.t) }
 
-spec fn changes_sent() -> Int {
-  Devices.append.calls.size
-    + Devices.open_zone.calls.size
-    + Devices.close_zone.calls.size
-    + Devices.finish.calls.size
-    + Devices.reset.calls.size
-    + Devices.set_limits.calls.size
-}
-
-spec fn has_device_refused() -> Bool {
-  Devices.append failed _
-    or Devices.open_zone failed _
-    or Devices.close_zone failed _
-    or Devices.finish failed _
-    or Devices.reset failed _
-    or Devices.set_limits failed _
-}
-
 // Whether the command is a change or a report that the mirror's rules allow.
 spec fn is_allowed(command: Command, before: Mirror) -> Bool {
   match command {
-    :append(zone, offset, length) => before.allows_append(zone, offset, length)
-    :open(zone) => before.allows_open(zone)
-    :close(zone) => before.allows_close(zone)
-    :finish(zone) | :reset(zone) | :report(zone) => before.has_zone(zone)
+    :change(change) => before.allows(change)
+    :report(zone) => before.has_zone(zone)
     :report_active => true
-    :limit(kind, limit) => before.allows_limit(kind, limit)
     :end_batch => false
   }
 }
@@ -61,52 +40,36 @@ spec fn is_rejected(line: [u8], before: Mirror) -> Bool {
 
 spec fn is_true_reason(reason: Rejection, command: Command, before: Mirror) -> Bool {
   match command {
-    :append(zone, offset, length) => before.bears_out_append(reason, zone, offset, length)
-    :open(zone) => before.bears_out_open(reason, zone)
-    :close(zone) => before.bears_out_close(reason, zone)
-    :finish(zone) | :reset(zone) | :report(zone) => before.bears_out_missing(reason, zone)
-    :limit(kind, limit) => before.bears_out_limit(reason, kind, limit)
+    :change(change) => before.bears_out(reason, change)
+    :report(zone) => before.bears_out_missing(reason, zone)
     :report_active | :end_batch => false
   }
 }
 
-// The device took the change, the mirror shows it in that zone alone, and the one reply is `ok`.
-// A report's one reply is what the mirror holds. So is a limit's, and the device took just that.
+// The device took a change, and the mirror shows it. The one reply is what the mirror now holds.
 spec fn Session.has_carried_out(self, command: Command, before: Mirror) -> Bool {
   match command {
-    :append(zone, _, length) => Devices.append returned _
-      and @has_confirmed(zone, before)
-      and @tracker.mirror.shows_append(before, zone, length)
-    :open(zone) => Devices.open_zone returned _
-      and @has_confirmed(zone, before)
-      and @tracker.mirror.shows_open(before, zone)
-    :close(zone) => Devices.close_zone returned _
-      and @has_confirmed(zone, before)
-      and @tracker.mirror.shows_close(before, zone)
-    :finish(zone) => Devices.finish returned _
-      and @has_confirmed(zone, before)
-      and @tracker.mirror.shows_finish(before, zone)
-    :reset(zone) => Devices.reset returned _
-      and @has_confirmed(zone, before)
-      and @tracker.mirror.shows_reset(zone)
-    :report(zone) => @has_confirmed(zone, before)
+    :change(change) => tracker.has_device_taken(change, @tracker.mirror.limits)
+      and @tracker.mirror.shows(before, change)
+      and @has_confirmed(change)
+    :report(zone) => @has_shown(zone)
     :report_active =>
       replies() == [protocol.active(before.zones_in(:open), before.zones_in(:closed))]
-    :limit(kind, limit) => @has_sent_limits()
-      and @tracker.mirror.shows_limit(before, kind, limit)
-      and replies() == [protocol.new_limits(@tracker.mirror.limits)]
     :end_batch => false
   }
 }
 
-spec fn Session.has_confirmed(self, zone: Natural, before: Mirror) -> Bool {
-  before.has_zone(zone)
-    and @tracker.mirror.differs_only_at(before, zone)
-    and replies() == [protocol.accepted(zone, @tracker.mirror.zones[zone])]
+spec fn Session.has_confirmed(self, change: Change) -> Bool {
+  match change {
+    :append(zone, _, _) | :open(zone) | :close(zone) | :finish(zone) | :reset(zone) =>
+      @has_shown(zone)
+    :limit(_, _) => replies() == [protocol.new_limits(@tracker.mirror.limits)]
+  }
 }
 
-spec fn Session.has_sent_limits(self) -> Bool {
-  any Devices.set_limits(_, sent) returned _ { sent == @tracker.mirror.limits }
+spec fn Session.has_shown(self, zone: Natural) -> Bool {
+  @tracker.mirror.has_zone(zone)
+    and replies() == [protocol.accepted(zone, @tracker.mirror.zones[zone])]
 }
 
 // The device was asked, and the session goes on only if it equals the mirror. Then the one reply is
@@ -133,9 +96,7 @@ pub fn Session.open(geometry: Geometry, limits: ValidLimits) -> Session {
 
 pub fn Session.answer(edit self, line: [u8]) {
   spec before = old @tracker.mirror
-  spec is_change = protocol.parse(line) returns some(command)
-    and command is not :report(_) | :report_active
-    and is_allowed(command, before)
+  spec is_change = protocol.parse(line) returns some(:change(change)) and before.allows(change)
 
   // `end` always compares. Any other line but a blank one, even a bad one, leaves a batch begun.
   claim if protocol.parse(line) returns some(:end_batch) {
@@ -147,28 +108,10 @@ pub fn Session.answer(edit self, line: [u8]) {
   }
 
   // The device gets the line's own command, once, and only if the mirror's rules allow it.
-  claim changes_sent() == if is_change { 1 } else { 0 }
-  claim before Devices.append(_, zone, offset, length) {
-    protocol.parse(line) returns some(command) and command == :append(zone, offset, length)
+  claim tracker.changes_sent() == if is_change { 1 } else { 0 }
+  claim before Tracker.apply(_, sent) {
+    protocol.parse(line) returns some(:change(change)) and sent == change
   }
-
-  claim before Devices.open_zone(_, zone) {
-    protocol.parse(line) returns some(command) and command == :open(zone)
-  }
-
-  claim before Devices.close_zone(_, zone) {
-    protocol.parse(line) returns some(command) and command == :close(zone)
-  }
-
-  claim before Devices.finish(_, zone) {
-    protocol.parse(line) returns some(command) and command == :finish(zone)
-  }
-
-  claim before Devices.reset(_, zone) {
-    protocol.parse(line) returns some(command) and command == :reset(zone)
-  }
-
-  claim before Devices.set_limits { protocol.parse(line) returns some(:limit(_, _)) }
 
   claim if not is_change { @tracker.mirror == before }
 
@@ -187,7 +130,7 @@ pub fn Session.answer(edit self, line: [u8]) {
     } else if succeeds {
       @has_carried_out(command, before)
     } else {
-      is_change and has_device_refused() and Console.print never called
+      is_change and tracker.has_device_refused() and Console.print never called
     }
   }
 
@@ -226,39 +169,26 @@ fn Session.run(edit self, command: Command) {
   }
 
   @is_in_batch = true
-  changed = match command {
-    :append(zone, offset, length) => {
-      @tracker.append(zone, offset, length)
-      zone
+  match command {
+    :change(change) => {
+      @tracker.apply(change)
+      Console.print(@confirmation(change))
     }
-    :open(zone) => {
-      @tracker.open_zone(zone)
-      zone
-    }
-    :close(zone) => {
-      @tracker.close_zone(zone)
-      zone
-    }
-    :finish(zone) => {
-      @tracker.finish(zone)
-      zone
-    }
-    :reset(zone) => {
-      @tracker.reset(zone)
-      zone
-    }
-    :report(zone) => return Console.print(protocol.accepted(zone, @tracker.mirror.zone(zone)))
-    :report_active => return Console.print(
+    :report(zone) => Console.print(protocol.accepted(zone, @tracker.mirror.zone(zone)))
+    :report_active => Console.print(
       protocol.active(@tracker.mirror.zones_in(:open), @tracker.mirror.zones_in(:closed))
     )
-    :limit(kind, limit) => {
-      @tracker.set_limit(kind, limit)
-      return Console.print(protocol.new_limits(@tracker.mirror.limits))
-    }
-    :end_batch => return @end_batch()
+    :end_batch => @end_batch()
   }
+}
 
-  Console.print(protocol.accepted(changed, @tracker.mirror.zones[changed]))
+// The reply to a change that has been made.
+fn Session.confirmation(self, change: Change) -> Text {
+  match change {
+    :append(zone, _, _) | :open(zone) | :close(zone) | :finish(zone) | :reset(zone) =>
+      protocol.accepted(zone, @tracker.mirror.zones[zone])
+    :limit(_, _) => protocol.new_limits(@tracker.mirror.limits)
+  }
 }
 
 fn Session.reject(edit self, reply: Str) {

@@ -1,11 +1,9 @@
 // A device together with its mirror. Every change goes through the mirror's rules first.
 import ./device { Device, Devices }
-import ./geometry { Geometry, Natural }
-import ./limits { LimitKind, ValidLimits }
-import ./mirror { Mirror, Rejection, Zone }
+import ./geometry { Geometry }
+import ./limits { Limits, ValidLimits }
+import ./mirror { Change, Mirror, Rejection, Zone, is_set }
 
-// A change fails with a Rejection if the mirror refuses it, and the tracker can go on. If the
-// device refuses it, that's a glue.LibraryError, and the mirror is no longer to be trusted.
 pub type Tracker { pub readonly mirror: Mirror, device: Device }
 
 pub data Difference { number: Int, mirrored: Zone, reported: Zone }
@@ -18,118 +16,79 @@ pub fn Tracker.open(geometry: Geometry, limits: ValidLimits) -> Tracker {
   Tracker { mirror: Mirror(geometry, limits), device: Device.open(geometry, limits) }
 }
 
-pub fn Tracker.append(edit self, number: Natural, offset: Natural, length: Natural) {
-  claim before Devices.append(_, sent_zone, sent_offset, sent_length) {
-    (old @mirror).allows_append(number, offset, length)
-      and sent_zone == number
-      and sent_offset == offset
-      and sent_length == length
+// A change fails with a Rejection if the mirror refuses it, and the tracker can go on. If the
+// device refuses it, that's a glue.LibraryError, and the mirror is no longer to be trusted.
+pub fn Tracker.apply(edit self, change: Change) {
+  spec before = old @mirror
+  spec is_allowed = before.allows(change)
+
+  // The device is sent just this change, once, and only if the mirror's rules allow it.
+  claim changes_sent() == if is_allowed { 1 } else { 0 }
+  claim never uses Devices except [
+    Devices.append,
+    Devices.open_zone,
+    Devices.close_zone,
+    Devices.finish,
+    Devices.reset,
+    Devices.set_limits,
+  ]
+
+  claim before Devices.append(_, zone, offset, length) {
+    is_allowed and change == :append(zone, offset, length)
   }
 
-  claim Devices.append.calls.size
-    == if (old @mirror).allows_append(number, offset, length) { 1 } else { 0 }
-  claim never uses Devices except [Devices.append]
-  claim succeeds == (Devices.append returned _)
-
-  claim (fails Rejection(_)) == not (old @mirror).allows_append(number, offset, length)
-  claim if fails Rejection(reason) {
-    (old @mirror).bears_out_append(reason, number, offset, length) and @mirror == old @mirror
+  claim before Devices.open_zone(_, zone) { is_allowed and change == :open(zone) }
+  claim before Devices.close_zone(_, zone) { is_allowed and change == :close(zone) }
+  claim before Devices.finish(_, zone) { is_allowed and change == :finish(zone) }
+  claim before Devices.reset(_, zone) { is_allowed and change == :reset(zone) }
+  claim before Devices.set_limits(_, sent) {
+    is_allowed and change is :limit(kind, limit) and is_set(sent, before.limits, kind, limit)
   }
 
-  claim if succeeds { @mirror.shows_append(old @mirror, number, length) }
-  claim @mirror.differs_only_at(old @mirror, number)
+  claim succeeds == has_device_taken(change, @mirror.limits)
+  claim (fails Rejection(_)) == not is_allowed
+  claim if fails Rejection(reason) { before.bears_out(reason, change) and @mirror == before }
+  claim if is_allowed { @mirror.shows(before, change) }
 
-  @mirror.append(number, offset, length)
-  @device.append(number, offset, length)
+  @mirror.apply(change)
+  match change {
+    :append(zone, offset, length) => @device.append(zone, offset, length)
+    :open(zone) => @device.open_zone(zone)
+    :close(zone) => @device.close_zone(zone)
+    :finish(zone) => @device.finish(zone)
+    :reset(zone) => @device.reset(zone)
+    :limit(_, _) => @device.set_limits(@mirror.limits)
+  }
 }
 
-pub fn Tracker.open_zone(edit self, number: Natural) {
-  claim before Devices.open_zone(_, sent_zone) { sent_zone == number }
-  claim Devices.open_zone.calls.size == if (old @mirror).allows_open(number) { 1 } else { 0 }
-  claim never uses Devices except [Devices.open_zone]
-  claim succeeds == (Devices.open_zone returned _)
-
-  claim (fails Rejection(_)) == not (old @mirror).allows_open(number)
-  claim if fails Rejection(reason) {
-    (old @mirror).bears_out_open(reason, number) and @mirror == old @mirror
-  }
-
-  claim if succeeds { @mirror.shows_open(old @mirror, number) }
-  claim @mirror.differs_only_at(old @mirror, number)
-
-  @mirror.open_zone(number)
-  @device.open_zone(number)
+pub spec fn changes_sent() -> Int {
+  Devices.append.calls.size
+    + Devices.open_zone.calls.size
+    + Devices.close_zone.calls.size
+    + Devices.finish.calls.size
+    + Devices.reset.calls.size
+    + Devices.set_limits.calls.size
 }
 
-pub fn Tracker.close_zone(edit self, number: Natural) {
-  claim before Devices.close_zone(_, sent_zone) { sent_zone == number }
-  claim Devices.close_zone.calls.size == if (old @mirror).allows_close(number) { 1 } else { 0 }
-  claim never uses Devices except [Devices.close_zone]
-  claim succeeds == (Devices.close_zone returned _)
-
-  claim (fails Rejection(_)) == not (old @mirror).allows_close(number)
-  claim if fails Rejection(reason) {
-    (old @mirror).bears_out_close(reason, number) and @mirror == old @mirror
-  }
-
-  claim if succeeds { @mirror.shows_close(old @mirror, number) }
-  claim @mirror.differs_only_at(old @mirror, number)
-
-  @mirror.close_zone(number)
-  @device.close_zone(number)
+pub spec fn has_device_refused() -> Bool {
+  Devices.append failed _
+    or Devices.open_zone failed _
+    or Devices.close_zone failed _
+    or Devices.finish failed _
+    or Devices.reset failed _
+    or Devices.set_limits failed _
 }
 
-pub fn Tracker.finish(edit self, number: Natural) {
-  claim before Devices.finish(_, sent_zone) { sent_zone == number }
-  claim Devices.finish.calls.size == if (old @mirror).has_zone(number) { 1 } else { 0 }
-  claim never uses Devices except [Devices.finish]
-  claim succeeds == (Devices.finish returned _)
-
-  claim (fails Rejection(_)) == not (old @mirror).has_zone(number)
-  claim if fails Rejection(reason) {
-    (old @mirror).bears_out_missing(reason, number) and @mirror == old @mirror
+// Whether the device has accepted a change of this kind. For a limit, it has taken these limits.
+pub spec fn has_device_taken(change: Change, limits: Limits) -> Bool {
+  match change {
+    :append(_, _, _) => Devices.append returned _
+    :open(_) => Devices.open_zone returned _
+    :close(_) => Devices.close_zone returned _
+    :finish(_) => Devices.finish returned _
+    :reset(_) => Devices.reset returned _
+    :limit(_, _) => any Devices.set_limits(_, sent) returned _ { sent == limits }
   }
-
-  claim if succeeds { @mirror.shows_finish(old @mirror, number) }
-  claim @mirror.differs_only_at(old @mirror, number)
-
-  @mirror.finish(number)
-  @device.finish(number)
-}
-
-pub fn Tracker.reset(edit self, number: Natural) {
-  claim before Devices.reset(_, sent_zone) { sent_zone == number }
-  claim Devices.reset.calls.size == if (old @mirror).has_zone(number) { 1 } else { 0 }
-  claim never uses Devices except [Devices.reset]
-  claim succeeds == (Devices.reset returned _)
-
-  claim (fails Rejection(_)) == not (old @mirror).has_zone(number)
-  claim if fails Rejection(reason) {
-    (old @mirror).bears_out_missing(reason, number) and @mirror == old @mirror
-  }
-
-  claim if succeeds { @mirror.shows_reset(number) }
-  claim @mirror.differs_only_at(old @mirror, number)
-
-  @mirror.reset(number)
-  @device.reset(number)
-}
-
-pub fn Tracker.set_limit(edit self, kind: LimitKind, limit: Natural) {
-  claim every Devices.set_limits(_, sent) returned _ { sent == @mirror.limits }
-  claim Devices.set_limits.calls.size == if (old @mirror).allows_limit(kind, limit) { 1 } else { 0 }
-  claim never uses Devices except [Devices.set_limits]
-  claim succeeds == (Devices.set_limits returned _)
-
-  claim (fails Rejection(_)) == not (old @mirror).allows_limit(kind, limit)
-  claim if fails Rejection(reason) {
-    (old @mirror).bears_out_limit(reason, kind, limit) and @mirror == old @mirror
-  }
-
-  claim if succeeds { @mirror.shows_limit(old @mirror, kind, limit) }
-
-  @mirror.set_limit(kind, limit)
-  @device.set_limits(@mirror.limits)
 }
 
 // Asks the device about every zone, since a faulty one may move a zone that nobody touched.

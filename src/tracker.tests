@@ -1,7 +1,7 @@
 // These tests use the real Go device, apart from the answers that they set.
 import glue
 import random
-import ./limits { Limits }
+import ./limits { LimitKind }
 
 fn small_tracker(limits: ValidLimits = Limits {}) -> Tracker {
   Tracker.open(Geometry(3, 4096, 2048, 512), limits)
@@ -9,15 +9,15 @@ fn small_tracker(limits: ValidLimits = Limits {}) -> Tracker {
 
 test "a zone's reset reaches the device before its next append" {
   var tracker = small_tracker()
-  tracker.finish(0)
-  tracker.finish(1)
-  expect tracker.append(1, 4096, 512) fails Rejection.zone_finished
+  tracker.apply(:finish(0))
+  tracker.apply(:finish(1))
+  expect tracker.apply(:append(1, 4096, 512)) fails Rejection.zone_finished
 
-  tracker.reset(0)
-  tracker.append(0, 0, 512)
-  expect tracker.append(1, 4096, 512) fails Rejection.zone_finished
-  tracker.reset(1)
-  tracker.append(1, 4096, 512)
+  tracker.apply(:reset(0))
+  tracker.apply(:append(0, 0, 512))
+  expect tracker.apply(:append(1, 4096, 512)) fails Rejection.zone_finished
+  tracker.apply(:reset(1))
+  tracker.apply(:append(1, 4096, 512))
 
   expect Devices.append.calls.size == 2
   expect before Devices.append(_, written) { Devices.reset(zone: written) returned _ }
@@ -26,12 +26,12 @@ test "a zone's reset reaches the device before its next append" {
 
 test "a rejected command never reaches the device" {
   var tracker = small_tracker()
-  expect tracker.append(0, 512, 512) fails Rejection.ahead_of_pointer(512, 0)
-  expect tracker.open_zone(3) fails Rejection.no_such_zone(3)
-  expect tracker.close_zone(0) fails Rejection.not_open(:empty)
-  expect tracker.finish(3) fails Rejection.no_such_zone(3)
-  expect tracker.reset(3) fails Rejection.no_such_zone(3)
-  expect tracker.set_limit(:open, 0) fails Rejection.zero_limit
+  expect tracker.apply(:append(0, 512, 512)) fails Rejection.ahead_of_pointer(512, 0)
+  expect tracker.apply(:open(3)) fails Rejection.no_such_zone(3)
+  expect tracker.apply(:close(0)) fails Rejection.not_open(:empty)
+  expect tracker.apply(:finish(3)) fails Rejection.no_such_zone(3)
+  expect tracker.apply(:reset(3)) fails Rejection.no_such_zone(3)
+  expect tracker.apply(:limit(:open, 0)) fails Rejection.zero_limit
 
   expect Devices.append never called
   expect Devices.open_zone never called
@@ -45,9 +45,9 @@ test "a write or a finish that the device drops shows in the comparison" {
   var tracker = small_tracker()
   Devices.append.answer_next(())
   Devices.finish.answer_next(())
-  tracker.append(0, 0, 512)
-  tracker.append(1, 4096, 512)
-  tracker.finish(2)
+  tracker.apply(:append(0, 0, 512))
+  tracker.apply(:append(1, 4096, 512))
+  tracker.apply(:finish(2))
 
   expect tracker.compare() == [
     Difference {
@@ -67,9 +67,9 @@ test "an open or a close that the device drops shows in the comparison" {
   var tracker = small_tracker()
   Devices.open_zone.answer_next(())
   Devices.close_zone.answer_next(())
-  tracker.open_zone(0)
-  tracker.append(1, 4096, 512)
-  tracker.close_zone(1)
+  tracker.apply(:open(0))
+  tracker.apply(:append(1, 4096, 512))
+  tracker.apply(:close(1))
 
   expect tracker.compare() == [
     Difference {
@@ -90,30 +90,30 @@ test "the device's refusal is passed on" {
   Devices.append.answer_next(glue.LibraryError { message: "status 0xbc" })
   Devices.finish.answer_next(glue.LibraryError { message: "status 0x80" })
   Devices.reset.answer_next(glue.LibraryError { message: "status 0x02" })
-  expect tracker.append(0, 0, 512) fails glue.LibraryError { message: "status 0xbc" }
-  expect tracker.finish(1) fails glue.LibraryError { message: "status 0x80" }
-  expect tracker.reset(2) fails glue.LibraryError { message: "status 0x02" }
+  expect tracker.apply(:append(0, 0, 512)) fails glue.LibraryError { message: "status 0xbc" }
+  expect tracker.apply(:finish(1)) fails glue.LibraryError { message: "status 0x80" }
+  expect tracker.apply(:reset(2)) fails glue.LibraryError { message: "status 0x02" }
 }
 
 // The device is asked directly, since the mirror would refuse first.
 test "the device goes by a changed limit, and keeps the other" {
   var tracker = small_tracker(Limits { max_active: 2 })
-  tracker.append(0, 0, 512)
-  tracker.set_limit(:open, 1)
+  tracker.apply(:append(0, 0, 512))
+  tracker.apply(:limit(:open, 1))
   expect tracker.device.open_zone(1) fails glue.LibraryError { message: "status 0xbe" }
 
-  tracker.close_zone(0)
-  tracker.open_zone(1)
+  tracker.apply(:close(0))
+  tracker.apply(:open(1))
   expect tracker.device.open_zone(2) fails glue.LibraryError { message: "status 0xbd" }
-  tracker.set_limit(:active, 3)
+  tracker.apply(:limit(:active, 3))
   expect tracker.device.open_zone(2) fails glue.LibraryError { message: "status 0xbe" }
   expect tracker.compare().is_empty()
 }
 
-type Change = append(length: Int) | open | close | finish | reset | limit(LimitKind)
+type Move = append(length: Int) | open | close | finish | reset | limit(LimitKind)
 
-const changes: List<Change> = [:append(0), :append(1), :append(2), :open, :close, :finish, :reset]
-const limit_changes: List<Change> = [:limit(:open), :limit(:active)]
+const changes: List<Move> = [:append(0), :append(1), :append(2), :open, :close, :finish, :reset]
+const limit_changes: List<Move> = [:limit(:open), :limit(:active)]
 
 // Behind the mirror, a device that ignored a limit would never be found out. So here each gets
 // every change, whatever the other said.
@@ -136,12 +136,12 @@ test "the device refuses just what the mirror does" (seed: u64) {
     var mirror_refused = false, device_refused = false
 
     match change {
-      :append(length) => mirror.append(zone, pointer, length)
-      :open => mirror.open_zone(zone)
-      :close => mirror.close_zone(zone)
-      :finish => mirror.finish(zone)
-      :reset => mirror.reset(zone)
-      :limit(kind) => mirror.set_limit(kind, limit)
+      :append(length) => mirror.apply(:append(zone, pointer, length))
+      :open => mirror.apply(:open(zone))
+      :close => mirror.apply(:close(zone))
+      :finish => mirror.apply(:finish(zone))
+      :reset => mirror.apply(:reset(zone))
+      :limit(kind) => mirror.apply(:limit(kind, limit))
     } catch _ {
       mirror_refused = true
     }

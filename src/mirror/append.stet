@@ -1,14 +1,7 @@
 // `append` moves a zone's write pointer on.
 part of mirror
 
-pub fn Mirror.append(edit self, number: Natural, offset: Natural, length: Natural) {
-  claim succeeds == (old self).allows_append(number, offset, length)
-  claim if fails reason { (old self).bears_out_append(reason, number, offset, length) }
-  claim if fails { self == old self }
-  claim if succeeds { @shows_append(old self, number, length) }
-  claim @differs_only_at(old self, number)
-  claim never panics
-
+fn Mirror.append(edit self, number: Natural, offset: Natural, length: Natural) {
   // Nothing that was written is overwritten, and nothing spills into another zone.
   claim if succeeds { (old @zones)[number].pointer <= offset }
   claim if succeeds {
@@ -44,7 +37,7 @@ fn Mirror.check_append(self, number: Natural, offset: Natural, length: Natural) 
 }
 
 // SPEC.md's conditions for an append, and room for the zone if the append opens it.
-pub spec fn Mirror.allows_append(self, number: Int, offset: Int, length: Int) -> Bool {
+spec fn Mirror.allows_append(self, number: Int, offset: Int, length: Int) -> Bool {
   @has_zone(number)
     and @zones[number].state is :empty | :open | :closed
     and offset == @zones[number].pointer
@@ -54,7 +47,7 @@ pub spec fn Mirror.allows_append(self, number: Int, offset: Int, length: Int) ->
 }
 
 // Whether everything that a rejection says is true of this append.
-pub spec fn Mirror.bears_out_append(
+spec fn Mirror.bears_out_append(
   self,
   reason: Rejection,
   number: Int,
@@ -80,7 +73,7 @@ pub spec fn Mirror.bears_out_append(
   }
 }
 
-pub spec fn Mirror.shows_append(self, before: Mirror, number: Int, length: Int) -> Bool {
+spec fn Mirror.shows_append(self, before: Mirror, number: Int, length: Int) -> Bool {
   if not (@has_zone(number) and before.has_zone(number)) { return false }
   zone = @zones[number]
   is_filled = zone.pointer == number * @geometry.zone_size + @geometry.capacity

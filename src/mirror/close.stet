@@ -1,16 +1,8 @@
 // `close` sets an active zone aside, or makes it empty if nothing is written in it.
 part of mirror
 
-pub fn Mirror.close_zone(edit self, number: Natural) {
-  claim succeeds == (old self).allows_close(number)
-  claim if fails reason {
-    (old self).bears_out_close(reason, number) and self == old self
-  }
-
-  claim if succeeds { @shows_close(old self, number) }
-  claim @differs_only_at(old self, number)
+fn Mirror.close_zone(edit self, number: Natural) {
   claim @keeps_written(old self)
-  claim never panics
 
   zone = @zone(number)
   if zone.state is not :open | :closed { fail Rejection.not_open(zone.state) }
@@ -19,16 +11,16 @@ pub fn Mirror.close_zone(edit self, number: Natural) {
   @put(number, Zone { ..zone, state })
 }
 
-pub spec fn Mirror.allows_close(self, number: Int) -> Bool {
+spec fn Mirror.allows_close(self, number: Int) -> Bool {
   @has_zone(number) and @zones[number].state is :open | :closed
 }
 
-pub spec fn Mirror.bears_out_close(self, reason: Rejection, number: Int) -> Bool {
+spec fn Mirror.bears_out_close(self, reason: Rejection, number: Int) -> Bool {
   if not @has_zone(number) { return @bears_out_missing(reason, number) }
   reason is :not_open(state) and state == @zones[number].state and state != :open
 }
 
-pub spec fn Mirror.shows_close(self, before: Mirror, number: Int) -> Bool {
+spec fn Mirror.shows_close(self, before: Mirror, number: Int) -> Bool {
   if not (@has_zone(number) and before.has_zone(number)) { return false }
   zone = @zones[number]
   is_written = zone.pointer > number * @geometry.zone_size

@@ -1,15 +1,7 @@
 // `limit` sets max-open or max-active.
 part of mirror
 
-pub fn Mirror.set_limit(edit self, kind: LimitKind, limit: Natural) {
-  claim succeeds == (old self).allows_limit(kind, limit)
-  claim if fails reason {
-    (old self).bears_out_limit(reason, kind, limit) and self == old self
-  }
-
-  claim if succeeds { @shows_limit(old self, kind, limit) }
-  claim never panics
-
+fn Mirror.set_limit(edit self, kind: LimitKind, limit: Natural) {
   if limit == 0 { fail Rejection.zero_limit }
   limits = @limits.with_limit(kind, limit).validate() catch _ { fail Rejection.open_exceeds_active }
 
@@ -20,7 +12,7 @@ pub fn Mirror.set_limit(edit self, kind: LimitKind, limit: Natural) {
   @limits = limits
 }
 
-pub spec fn Mirror.allows_limit(self, kind: LimitKind, limit: Int) -> Bool {
+spec fn Mirror.allows_limit(self, kind: LimitKind, limit: Int) -> Bool {
   limit >= 1 and not @would_cross(kind, limit) and @in_use(kind) <= limit
 }
 
@@ -37,7 +29,7 @@ spec fn Mirror.in_use(self, kind: LimitKind) -> Int {
 }
 
 // The reason is true, and no earlier one is.
-pub spec fn Mirror.bears_out_limit(self, reason: Rejection, kind: LimitKind, limit: Int) -> Bool {
+spec fn Mirror.bears_out_limit(self, reason: Rejection, kind: LimitKind, limit: Int) -> Bool {
   if limit == 0 { return reason == :zero_limit }
   if @would_cross(kind, limit) { return reason == :open_exceeds_active }
   reason is :limit_below_use(named, count)
@@ -47,7 +39,7 @@ pub spec fn Mirror.bears_out_limit(self, reason: Rejection, kind: LimitKind, lim
 }
 
 // Whether that limit has been set, and the other limit, the sizes and every zone are as they were.
-pub spec fn Mirror.shows_limit(self, before: Mirror, kind: LimitKind, limit: Int) -> Bool {
+spec fn Mirror.shows_limit(self, before: Mirror, kind: LimitKind, limit: Int) -> Bool {
   @geometry == before.geometry
     and @zones == before.zones
     and is_set(@limits, before.limits, kind, limit)

@@ -1,16 +1,8 @@
 // `open` makes a zone open, if the limits leave room. So does an append that has any bytes.
 part of mirror
 
-pub fn Mirror.open_zone(edit self, number: Natural) {
-  claim succeeds == (old self).allows_open(number)
-  claim if fails reason {
-    (old self).bears_out_open(reason, number) and self == old self
-  }
-
-  claim if succeeds { @shows_open(old self, number) }
-  claim @differs_only_at(old self, number)
+fn Mirror.open_zone(edit self, number: Natural) {
   claim @keeps_written(old self)
-  claim never panics
 
   zone = @zone(number)
   check_writable(zone.state)
@@ -37,7 +29,7 @@ fn Mirror.check_room(self, state: State) {
   }
 }
 
-pub spec fn Mirror.allows_open(self, number: Int) -> Bool {
+spec fn Mirror.allows_open(self, number: Int) -> Bool {
   @has_zone(number)
     and @zones[number].state is :empty | :open | :closed
     and @has_room(@zones[number].state)
@@ -53,7 +45,7 @@ spec fn Mirror.has_room(self, state: State) -> Bool {
 }
 
 // A limit is only blamed if the zone needs one more of its places, and all of them are taken.
-pub spec fn Mirror.bears_out_open(self, reason: Rejection, number: Int) -> Bool {
+spec fn Mirror.bears_out_open(self, reason: Rejection, number: Int) -> Bool {
   if not @has_zone(number) { return @bears_out_missing(reason, number) }
   state = @zones[number].state
 
@@ -72,7 +64,7 @@ pub spec fn Mirror.bears_out_open(self, reason: Rejection, number: Int) -> Bool 
   }
 }
 
-pub spec fn Mirror.shows_open(self, before: Mirror, number: Int) -> Bool {
+spec fn Mirror.shows_open(self, before: Mirror, number: Int) -> Bool {
   if not (@has_zone(number) and before.has_zone(number)) { return false }
   @zones[number].pointer == before.zones[number].pointer and @zones[number].state == :open
 }
