@@ -24,7 +24,8 @@ claim never uses Devices.set_limits except [Tracker.apply]
 claim never uses Tracker.apply except [Session.answer]
 
 const exit_rejected: u8 = 1
-const exit_bad_usage: u8 = 2
+const exit_bad_options: u8 = 2
+const exit_unreadable_input: u8 = 2
 const exit_device_fault: u8 = 3
 const exit_lost_output: u8 = 101
 
@@ -48,16 +49,18 @@ Options is cli.Cli {
 }
 
 fn track(geometry: Geometry, limits: ValidLimits) -> u8 {
-  claim before Session.open(shape, given) {
-    shape == geometry and given == limits and Session.open never called
+  claim before Session.new(shape, given) {
+    shape == geometry and given == limits and Session.new never called
   }
 
   // The last batch is ended after the last line, and nothing is answered after a device's fault.
-  claim if succeeds { Session.close returned _ and Session.answer never failed }
-  claim before Session.answer { Session.answer never failed and Session.close never called }
+  claim if succeeds { Session.end_input returned _ and Session.answer never failed }
+  claim before Session.answer {
+    Session.answer never failed and Session.end_input never called
+  }
 
   // Neither kind of failure is mistaken for the other, or for the end of the input.
-  claim (fails DeviceFault(_)) == (Session.answer failed _ or Session.close failed _)
+  claim (fails DeviceFault(_)) == (Session.answer failed _ or Session.end_input failed _)
   claim if succeeds { io.each_stdin_line never failed }
 
   claim if succeeds {
@@ -65,15 +68,15 @@ fn track(geometry: Geometry, limits: ValidLimits) -> u8 {
   }
 
   claim if succeeds and result != 101 {
-    any Session.close(closed) returned _ {
-      result == if closed.has_rejected { 1 } else { 0 }
+    any Session.end_input(ended) returned _ {
+      result == if ended.has_rejected { 1 } else { 0 }
     }
   }
 
-  var session = Session.open(geometry, limits)
+  var session = Session(geometry, limits)
   Console.print(protocol.ready(geometry, limits))
   io.each_stdin_line(line => session.answer(line))
-  session.close()
+  session.end_input()
 
   // The runtime only reports lost output if main returns 0, so a rejection would hide it.
   if Stdout.flush() is :failed(_) {
@@ -121,17 +124,17 @@ fn main() -> u8 {
   options = cli.read<Options>("zonetrack") catch e { return cli.report(e) }
   Options { zones, zone_size, capacity, block_size, max_open, max_active } = options
   geometry = Geometry(zones, zone_size, capacity, block_size) catch problem {
-    return io.report(exit_bad_usage, "zonetrack: {problem.message}")
+    return io.report(exit_bad_options, "zonetrack: {problem.message}")
   }
 
   limits = Limits { max_open, max_active }.validate() catch _ {
-    return io.report(exit_bad_usage, "zonetrack: --max-open can't exceed --max-active")
+    return io.report(exit_bad_options, "zonetrack: --max-open can't exceed --max-active")
   }
 
   track(geometry, limits) catch failure {
     match failure {
       DeviceFault(fault) => io.report(exit_device_fault, "zonetrack: {describe(fault)}")
-      io.Error(error) => io.report(exit_bad_usage, "zonetrack: {error}")
+      io.Error(error) => io.report(exit_unreadable_input, "zonetrack: {error}")
     }
   }
 }

@@ -115,7 +115,7 @@ pub fn rejected(reason: Rejection) -> Text {
   }
 }
 
-pub fn unreadable(problem: BadCommand) -> Text { "rejected bad-command: {problem.message}" }
+pub fn bad_command(problem: BadCommand) -> Text { "rejected bad-command: {problem.message}" }
 
 pub fn matched(batch: Int) -> Text { "matched batch={batch}" }
 

@@ -69,7 +69,7 @@ test "a command with too few or too many numbers is told its own usage" (numbers
   line = verb.name + numbers.map(operand => " {operand}").join("")
   parsed = parse(line) catch problem {
     expect numbers.size != verb.operands
-    expect unreadable(problem) == "rejected bad-command: expected {verb.usage}"
+    expect bad_command(problem) == "rejected bad-command: expected {verb.usage}"
     return
   }
 

@@ -18,7 +18,7 @@ pub type Session {
 // These end the session, since a mirror that the device contradicts would give false answers.
 pub type DeviceFault = refused(line_number: Int, status: Text) | mismatch(batch: Int)
 
-// The spec functions below are terms for the claims on `answer` and `close`.
+// The spec functions below are terms for the claims on `answer` and `end_input`.
 spec fn replies() -> [Text] { Console.print.calls.map(call => call.args.t) }
 
 // Whether the command is a change or a report that the mirror's rules allow.
@@ -86,12 +86,12 @@ spec fn Session.has_compared(self, goes_on: Bool) -> Bool {
     }
 }
 
-pub fn Session.open(geometry: Geometry, limits: ValidLimits) -> Session {
+pub fn Session.new(geometry: Geometry, limits: ValidLimits) -> Session {
   claim result.tracker.mirror.geometry == geometry and result.tracker.mirror.limits == limits
   claim every zone in result.tracker.mirror.zones { zone.state == :empty }
   claim not result.is_in_batch and not result.has_rejected and result.batches_ended == 0
 
-  Session { tracker: Tracker.open(geometry, limits) }
+  Session { tracker: Tracker(geometry, limits) }
 }
 
 pub fn Session.answer(edit self, line: [u8]) {
@@ -118,7 +118,7 @@ pub fn Session.answer(edit self, line: [u8]) {
   // Each line gets the reply that it's owed, and no other.
   claim if protocol.parse(line) returns none { succeeds and Console.print never called }
   claim if protocol.parse(line) fails problem {
-    succeeds and replies() == [protocol.unreadable(problem)]
+    succeeds and replies() == [protocol.bad_command(problem)]
   }
 
   claim if protocol.parse(line) returns some(command) and command != :end_batch {
@@ -137,7 +137,7 @@ pub fn Session.answer(edit self, line: [u8]) {
   claim @has_rejected == (old @has_rejected or is_rejected(line, before))
 
   @line_number += 1
-  parsed = protocol.parse(line) catch problem { return @reject(protocol.unreadable(problem)) }
+  parsed = protocol.parse(line) catch problem { return @reject(protocol.bad_command(problem)) }
   command = parsed else return
 
   @run(command) catch failure {
@@ -150,7 +150,7 @@ pub fn Session.answer(edit self, line: [u8]) {
 }
 
 // The end of the input also ends a batch, so that no change goes uncompared.
-pub fn Session.close(edit self) {
+pub fn Session.end_input(edit self) {
   claim if old @is_in_batch {
     @has_compared(succeeds)
   } else {

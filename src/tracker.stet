@@ -8,7 +8,7 @@ pub type Tracker { pub readonly mirror: Mirror, device: Device }
 
 pub data Difference { number: Int, mirrored: Zone, reported: Zone }
 
-pub fn Tracker.open(geometry: Geometry, limits: ValidLimits) -> Tracker {
+pub fn Tracker.new(geometry: Geometry, limits: ValidLimits) -> Tracker {
   claim result.mirror.geometry == geometry and result.mirror.limits == limits
   claim every zone in result.mirror.zones { zone.state == :empty }
   claim before Devices.open(shape, given) { shape == geometry and given == limits }

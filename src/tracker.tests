@@ -4,7 +4,7 @@ import random
 import ./limits { LimitKind }
 
 fn small_tracker(limits: ValidLimits = Limits {}) -> Tracker {
-  Tracker.open(Geometry(3, 4096, 2048, 512), limits)
+  Tracker(Geometry(3, 4096, 2048, 512), limits)
 }
 
 test "a zone's reset reaches the device before its next append" {
