@@ -4,7 +4,13 @@ import ./limits { Limits }
 import ./mirror { Change, Rejection, Zone }
 import ./tracker { Difference }
 
-pub type Command = change(Change) | report(zone: Natural) | report_active | end_batch
+pub type Line =
+  | blank
+  | bad(BadCommand)
+  | change(Change)
+  | report(zone: Natural)
+  | report_active
+  | end_batch
 
 pub table BadCommand | message: Str {
   unknown            | "expected append, open, close, finish, reset, report, limit or end"
@@ -19,13 +25,16 @@ pub table BadCommand | message: Str {
   bad_number         | "expected a decimal number from 0 to 9223372036854775807"
 }
 
-// Returns none for a blank line.
-pub fn parse(line: [u8]) -> Command? {
+pub fn parse(text: [u8]) -> Line {
   claim never panics
   claim terminates
 
-  match line.utf8_lossy().words().list() {
-    [] => none
+  parse_words(text.utf8_lossy().words().list()) catch problem { :bad(problem) }
+}
+
+fn parse_words(words: [Str]) -> Line {
+  match words {
+    [] => :blank
     ["append", zone, offset, length] =>
       :change(:append(number(zone), number(offset), number(length)))
     ["open", zone] => :change(:open(number(zone)))

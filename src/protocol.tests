@@ -4,35 +4,35 @@ expect parse("reset 9223372036854775807") == :change(:reset(Int.max_value()))
 expect parse("report 2") == :report(2)
 expect parse(" report ") == :report_active
 expect parse("end") == :end_batch
-expect parse("") is none and parse(" \t") is none
+expect parse("") == :blank and parse(" \t") == :blank
 
-expect parse("write 1 0 512") fails :unknown
-expect parse("APPEND 1 0 512") fails :unknown
-expect parse([0xff, ' ', '1']) fails :unknown
-expect parse("append 1 4096") fails :append_usage
-expect parse("append 1 4096 512 512") fails :append_usage
-expect parse("finish") fails :finish_usage
-expect parse("reset 1 2") fails :reset_usage
-expect parse("report 1 2") fails :report_usage
-expect parse("end 1") fails :end_usage
+expect parse("write 1 0 512") == :bad(:unknown)
+expect parse("APPEND 1 0 512") == :bad(:unknown)
+expect parse([0xff, ' ', '1']) == :bad(:unknown)
+expect parse("append 1 4096") == :bad(:append_usage)
+expect parse("append 1 4096 512 512") == :bad(:append_usage)
+expect parse("finish") == :bad(:finish_usage)
+expect parse("reset 1 2") == :bad(:reset_usage)
+expect parse("report 1 2") == :bad(:report_usage)
+expect parse("end 1") == :bad(:end_usage)
 
 test "a limit's words are checked before its number" {
   rest = each("", "1", "open", "open x x", "active 1 2", "closed 1", "OPEN 1", "zones x", "1 open")
-  expect parse("limit {rest}") fails :limit_usage
+  expect parse("limit {rest}") == :bad(:limit_usage)
 }
 
 test "a number is decimal digits that fit in 63 bits" {
   word = each("-512", "+512", "0x200", "4k", "1.0", "9223372036854775808", "18446744073709552128")
-  expect parse("append 0 0 {word}") fails :bad_number
-  expect parse("append 0 {word} 0") fails :bad_number
-  expect parse("append {word} 0 0") fails :bad_number
-  expect parse("open {word}") fails :bad_number
-  expect parse("close {word}") fails :bad_number
-  expect parse("finish {word}") fails :bad_number
-  expect parse("reset {word}") fails :bad_number
-  expect parse("report {word}") fails :bad_number
-  expect parse("limit open {word}") fails :bad_number
-  expect parse("limit active {word}") fails :bad_number
+  expect parse("append 0 0 {word}") == :bad(:bad_number)
+  expect parse("append 0 {word} 0") == :bad(:bad_number)
+  expect parse("append {word} 0 0") == :bad(:bad_number)
+  expect parse("open {word}") == :bad(:bad_number)
+  expect parse("close {word}") == :bad(:bad_number)
+  expect parse("finish {word}") == :bad(:bad_number)
+  expect parse("reset {word}") == :bad(:bad_number)
+  expect parse("report {word}") == :bad(:bad_number)
+  expect parse("limit open {word}") == :bad(:bad_number)
+  expect parse("limit active {word}") == :bad(:bad_number)
 }
 
 test "any append reads back" (zone: Natural, offset: Natural, length: Natural) {
@@ -67,13 +67,13 @@ table Verb | operands: Int | usage: Str {
 test "a command with too few or too many numbers is told its own usage" (numbers: List<Natural>) {
   verb = each(Verb.all)
   line = verb.name + numbers.map(operand => " {operand}").join("")
-  parsed = parse(line) catch problem {
+  parsed = parse(line)
+  if parsed is :bad(problem) {
     expect numbers.size != verb.operands
     expect bad_command(problem) == "rejected bad-command: expected {verb.usage}"
-    return
+  } else {
+    expect numbers.size == verb.operands and parsed != :blank
   }
-
-  expect numbers.size == verb.operands and parsed is not none
 }
 
 expect accepted(1, Zone { state: :open, pointer: 4608 }) == "ok zone=1 state=open pointer=4608"
