@@ -1,38 +1,32 @@
-// These tests run the real main on a simulated machine.
 import glue
 import random
-import system { FakeEnv, FakeLog, FakeStdin, FakeStdout }
-import server/scenarios { CommandResult, run_command }
+import system { Stdin }
+import server/scenarios { CommandResult }
 import ./mirror { Zone }
-import ./model { GivenLimits, Model, NewLimit, Shape, Step, Target, both_limits }
-
-const small = "--zones 3 --zone-size 4096 --capacity 2048 --block-size 512"
-const ready = "ready zones=3 zone-size=4096 capacity=2048 block-size=512\n"
-const four_zones = "--zones 4 --zone-size 16384 --capacity 12288"
-
-fn with_tool(scene: fn()) { scenarios.run(main, autostart: false, scene) }
-
-test "the first line gives the geometry" with scenarios {
-  with_tool(() => {
-    expect run_command(small) == CommandResult { stdout: ready }
-    expect run_command("--zones 1 --zone-size 8192 --capacity 4096").stdout
-      == "ready zones=1 zone-size=8192 capacity=4096 block-size=4096\n"
-  })
+import ./end_to_end/model { GivenLimits, Model, NewLimit, Shape, Step, Target }
+import ./end_to_end/runner {
+  check_dialogue, four_zones, run_tool, sent_to_device, three_zones, three_zones_ready,
 }
 
-test "an impossible geometry is refused" with scenarios {
-  with_tool(() => {
-    expect run_command("--zones 1 --zone-size 4096 --capacity 8192") == CommandResult {
-      exit_code: 2,
-      stderr: "zonetrack: the capacity must be smaller than the zone size\n",
-    }
+with scenarios
 
-    expect run_command("--zones 0 --zone-size 8192 --capacity 4096").exit_code == 2
-    expect run_command("--zones 1 --zone-size 8192 --capacity 4096 --block-size 0").exit_code == 2
-  })
+test "the first line gives the geometry" {
+  expect run_tool(three_zones) == CommandResult { stdout: three_zones_ready }
+  expect run_tool("--zones 1 --zone-size 8192 --capacity 4096").stdout
+    == "ready zones=1 zone-size=8192 capacity=4096 block-size=4096\n"
 }
 
-test "a refused geometry names the size that's at fault" with scenarios {
+test "an impossible geometry is refused" {
+  expect run_tool("--zones 1 --zone-size 4096 --capacity 8192") == CommandResult {
+    exit_code: 2,
+    stderr: "zonetrack: the capacity must be smaller than the zone size\n",
+  }
+
+  expect run_tool("--zones 0 --zone-size 8192 --capacity 4096").exit_code == 2
+  expect run_tool("--zones 1 --zone-size 8192 --capacity 4096 --block-size 0").exit_code == 2
+}
+
+test "a refused geometry names the size that's at fault" {
   (options, message) = each(
     (
       "--zones 1 --zone-size 9000 --capacity 4096",
@@ -48,12 +42,10 @@ test "a refused geometry names the size that's at fault" with scenarios {
     ),
   )
 
-  with_tool(() => {
-    expect run_command(options) == CommandResult { exit_code: 2, stderr: "zonetrack: {message}\n" }
-  })
+  expect run_tool(options) == CommandResult { exit_code: 2, stderr: "zonetrack: {message}\n" }
 }
 
-test "the first line ends with the limits that were given" with scenarios {
+test "the first line ends with the limits that were given" {
   most = Int.max_value()
   (options, shown) = each(
     ("--max-open {most}", "max-open={most}"),
@@ -61,39 +53,32 @@ test "the first line ends with the limits that were given" with scenarios {
     ("--max-active 2 --max-open 1", "max-open=1 max-active=2"),
   )
 
-  with_tool(() => {
-    expect run_command("{small} {options}") == CommandResult { stdout: "{ready.trim()} {shown}\n" }
-  })
+  expect run_tool("{three_zones} {options}")
+    == CommandResult { stdout: "{three_zones_ready.trim()} {shown}\n" }
 }
 
-test "a bad limit is refused, and its option is named" with scenarios {
+test "a bad limit is refused, and its option is named" {
   option = each("--max-open", "--max-active")
   value = each("0", "-1", "9223372036854775808", "many", "")
-  with_tool(() => {
-    outcome = run_command("{small} {option} {value}", input: "report\n")
-    expect outcome.exit_code == 2 and outcome.stdout == ""
-    expect outcome.stderr.lines()[0].contains(option)
-  })
+  outcome = run_tool("{three_zones} {option} {value}", "report\n")
+  expect outcome.exit_code == 2 and outcome.stdout == ""
+  expect outcome.stderr.lines()[0].contains(option)
 }
 
-test "max-open can't exceed max-active" with scenarios {
-  with_tool(() => {
-    expect run_command("{small} --max-open 3 --max-active 2", input: "report\n")
-      == CommandResult { exit_code: 2, stderr: "zonetrack: --max-open can't exceed --max-active\n" }
-  })
+test "max-open can't exceed max-active" {
+  expect run_tool("{three_zones} --max-open 3 --max-active 2", "report\n")
+    == CommandResult { exit_code: 2, stderr: "zonetrack: --max-open can't exceed --max-active\n" }
 }
 
-test "a bad size is reported before limits that cross" with scenarios {
+test "a bad size is reported before limits that cross" {
   options = "--zones 4 --zone-size 16384 --capacity 16384 --max-open 3 --max-active 2"
-  with_tool(() => {
-    expect run_command(options, input: "report\n") == CommandResult {
-      exit_code: 2,
-      stderr: "zonetrack: the capacity must be smaller than the zone size\n",
-    }
-  })
+  expect run_tool(options, "report\n") == CommandResult {
+    exit_code: 2,
+    stderr: "zonetrack: the capacity must be smaller than the zone size\n",
+  }
 }
 
-test "a log store's mistakes are rejected, and the session goes on" with scenarios {
+test "a log store's mistakes are rejected, and the session goes on" {
   input = """
     append 0 0 1024
     append 0 0 512
@@ -120,45 +105,26 @@ test "a log store's mistakes are rejected, and the session goes on" with scenari
     ok zone=1 state=open pointer=4608
     matched batch=2
     """
-  with_tool(() => {
-    expect run_command(small, input: input)
-      == CommandResult { exit_code: 1, stdout: "{ready}{replies}\n" }
-  })
+  expect run_tool(three_zones, input)
+    == CommandResult { exit_code: 1, stdout: "{three_zones_ready}{replies}\n" }
 }
 
-test "the end of the input ends a batch only if one has begun" with scenarios {
-  one_batch = CommandResult { stdout: "{ready}ok zone=0 state=empty pointer=0\nmatched batch=1\n" }
-  with_tool(() => {
-    expect run_command(small, input: "reset 0") == one_batch
-    expect run_command(small, input: "reset 0\r\nend\r\n\r\n") == one_batch
-    expect run_command(small, input: "end\nend\n").stdout
-      == "{ready}matched batch=1\nmatched batch=2\n"
-  })
-}
-
-test "a last batch that has only a rejected line is still compared" with scenarios {
-  line = each("erase 1", "reset 3", "append 0 512 512")
-  with_tool(() => {
-    expect run_command(small, input: line).stdout.ends_with("\nmatched batch=1\n")
-    expect run_command(small, input: "end\n{line}\n").stdout.ends_with("\nmatched batch=2\n")
-  })
-}
-
-// Calls main directly, so that a test can set the device's answers.
-fn run_with(options: Str, input: [u8]) -> CommandResult {
-  var env = FakeEnv.new(), log = FakeLog.new(), output = FakeStdout.new()
-  env.arguments = options.words().map(word => "{word}")
-  exit_code = with Env = edit env,
-      Log = edit log,
-      Stdout, Console = edit output,
-      Stdin = FakeStdin { input: copy input } {
-    main()
+test "the end of the input ends a batch only if one has begun" {
+  one_batch = CommandResult {
+    stdout: "{three_zones_ready}ok zone=0 state=empty pointer=0\nmatched batch=1\n",
   }
 
-  CommandResult { exit_code, stdout: output.out.utf8_lossy(), stderr: log.lines.join("\n") }
+  expect run_tool(three_zones, "reset 0") == one_batch
+  expect run_tool(three_zones, "reset 0\r\nend\r\n\r\n") == one_batch
+  expect run_tool(three_zones, "end\nend\n").stdout
+    == "{three_zones_ready}matched batch=1\nmatched batch=2\n"
 }
 
-fn run_small(input: [u8]) -> CommandResult { run_with(small, input) }
+test "a last batch that has only a rejected line is still compared" {
+  line = each("erase 1", "reset 3", "append 0 512 512")
+  expect run_tool(three_zones, line).stdout.ends_with("\nmatched batch=1\n")
+  expect run_tool(three_zones, "end\n{line}\n").stdout.ends_with("\nmatched batch=2\n")
+}
 
 test "a report begins a batch, and asks the device nothing" {
   (line, reply) = each(
@@ -166,14 +132,16 @@ test "a report begins a batch, and asks the device nothing" {
     ("report 2", "ok zone=2 state=empty pointer=8192"),
   )
 
-  expect run_small(line) == CommandResult { stdout: "{ready}{reply}\nmatched batch=1\n" }
+  expect run_tool(three_zones, line)
+    == CommandResult { stdout: "{three_zones_ready}{reply}\nmatched batch=1\n" }
   expect sent_to_device().is_empty() and Devices.report.calls.size == 1
 }
 
 test "a line that's longer than one read is answered like any other" {
   padding = " ".repeat(100_000)
-  expect run_small("append 0{padding}0 512\n")
-    == CommandResult { stdout: "{ready}ok zone=0 state=open pointer=512\nmatched batch=1\n" }
+  expect run_tool(three_zones, "append 0{padding}0 512\n") == CommandResult {
+    stdout: "{three_zones_ready}ok zone=0 state=open pointer=512\nmatched batch=1\n",
+  }
 }
 
 // A caller that waits for each reply would hang if a line were passed over.
@@ -189,7 +157,7 @@ test "a line of any bytes gets one reply, unless it's blank" (junk: List<u8>) {
   }
 
   // The first line is `ready`, and the last ends the batch.
-  printed = run_small(input).stdout.lines()
+  printed = run_tool(three_zones, input).stdout.lines()
   expect printed.size == 1 + replies + 1
 }
 
@@ -206,10 +174,10 @@ test "a mismatch names each zone that differs, and ends the session" {
     """
 
   // The batch ends with the input, or with an `end` that has more after it.
-  expect run_small("append 0 0 512\n" + each("", "end\nreset 0\n")) == CommandResult {
+  expect run_tool(three_zones, "append 0 0 512\n" + each("", "end\nreset 0\n")) == CommandResult {
     exit_code: 3,
-    stdout: "{ready}{replies}\n",
-    stderr: "zonetrack: the device differs from the mirror after batch 1",
+    stdout: "{three_zones_ready}{replies}\n",
+    stderr: "zonetrack: the device differs from the mirror after batch 1\n",
   }
 
   expect Devices.reset never called
@@ -224,11 +192,11 @@ test "a mismatch is found in a later batch, whatever came before it" {
 
   first_batch = each("", "reset 0\n", "reset 3\n", "erase 1\n")
   second_batch = each("end\n", "reset 0\n", "reset 3\n", "erase 1\n")
-  outcome = run_small("{first_batch}end\n{second_batch}")
+  outcome = run_tool(three_zones, "{first_batch}end\n{second_batch}")
   expect outcome.exit_code == 3
   expect outcome.stdout.lines().last()
     == "mismatch batch=2 zone=1 mirror-state=empty mirror-pointer=4096 device-state=open device-pointer=4608"
-  expect outcome.stderr == "zonetrack: the device differs from the mirror after batch 2"
+  expect outcome.stderr == "zonetrack: the device differs from the mirror after batch 2\n"
 }
 
 test "a command that the device refuses gets no ok, and ends the session" {
@@ -238,10 +206,10 @@ test "a command that the device refuses gets no ok, and ends the session" {
   if command.starts_with("finish") { Devices.finish.answer_next(refusal) }
   if command.starts_with("reset") { Devices.reset.answer_next(refusal) }
 
-  expect run_small("\n{command}\nreset 1\n") == CommandResult {
+  expect run_tool(three_zones, "\n{command}\nreset 1\n") == CommandResult {
     exit_code: 3,
-    stdout: ready,
-    stderr: "zonetrack: the device refused line 2, which the mirror accepted: \"status 0xbc\"",
+    stdout: three_zones_ready,
+    stderr: "zonetrack: the device refused line 2, which the mirror accepted: \"status 0xbc\"\n",
   }
 
   expect Devices.reset(zone: 1) never called
@@ -253,53 +221,39 @@ test "an open or a close that the device refuses gets no ok, and ends the sessio
   if verb == "open" { Devices.open_zone.answer_next(refusal) }
   if verb == "close" { Devices.close_zone.answer_next(refusal) }
 
-  expect run_small("append 0 0 512\n{verb} 0\nreset 1\n") == CommandResult {
+  expect run_tool(three_zones, "append 0 0 512\n{verb} 0\nreset 1\n") == CommandResult {
     exit_code: 3,
-    stdout: "{ready}ok zone=0 state=open pointer=512\n",
-    stderr: "zonetrack: the device refused line 2, which the mirror accepted: \"status 0xbf\"",
+    stdout: "{three_zones_ready}ok zone=0 state=open pointer=512\n",
+    stderr: "zonetrack: the device refused line 2, which the mirror accepted: \"status 0xbf\"\n",
   }
 }
 
 test "a limit that the device refuses gets no reply, and ends the session" {
   Devices.set_limits.answer_next(glue.LibraryError { message: "status 0x02" })
-  expect run_small("limit {each("open", "active")} 1\nreset 1\n") == CommandResult {
+  expect run_tool(three_zones, "limit {each("open", "active")} 1\nreset 1\n") == CommandResult {
     exit_code: 3,
-    stdout: ready,
-    stderr: "zonetrack: the device refused line 1, which the mirror accepted: \"status 0x02\"",
+    stdout: three_zones_ready,
+    stderr: "zonetrack: the device refused line 1, which the mirror accepted: \"status 0x02\"\n",
   }
 }
 
 test "a refused command's line number counts every kind of line before it" {
   Devices.finish.answer_next(glue.LibraryError { message: "status 0x80" })
-  expect run_small("reset 0\nreset 3\nerase 1\n\nend\nfinish 0\n").stderr
-    == "zonetrack: the device refused line 6, which the mirror accepted: \"status 0x80\""
+  expect run_tool(three_zones, "reset 0\nreset 3\nerase 1\n\nend\nfinish 0\n").stderr
+    == "zonetrack: the device refused line 6, which the mirror accepted: \"status 0x80\"\n"
 }
 
 test "input that can't be read ends the session with 2" {
   replied = each("", "ok zone=0 state=empty pointer=0\n")
-  if not replied.is_empty() { Stdin.read.answer_next(:ok(copy "reset 0\n".bytes)) }
-  Stdin.read.answer_next(:failed(:denied))
+  var reads = List<Stdin.read>()
+  if not replied.is_empty() { reads.push(:ok(copy "reset 0\n".bytes)) }
+  reads.push(:failed(:denied))
 
-  expect run_small("reset 1\n") == CommandResult {
+  expect run_tool(three_zones, "reset 1\n", reads) == CommandResult {
     exit_code: 2,
-    stdout: "{ready}{replied}",
-    stderr: "zonetrack: \"standard input\": access is denied",
+    stdout: "{three_zones_ready}{replied}",
+    stderr: "zonetrack: \"standard input\": access is denied\n",
   }
-}
-
-// Checks a session that's written as a dialogue. A line that begins with ">" is sent, and the
-// others are the output.
-fn check_dialogue(options: Str, exit_code: u8, dialogue: Str) {
-  var input = "", stdout = ""
-  for line in dialogue.lines() {
-    if line.strip_prefix(">") is some(sent) {
-      input.add("{sent.trim_prefix(" ")}\n")
-    } else {
-      stdout.add("{line}\n")
-    }
-  }
-
-  expect run_with(options, input) == CommandResult { exit_code, stdout }
 }
 
 test "a store meets both limits, and sees which zones use them up" {
@@ -697,7 +651,7 @@ test "an append with several mistakes is told the first" {
     ok zone=1 state=full pointer=6144
     matched batch=1
     """
-  check_dialogue(small, 1, dialogue)
+  check_dialogue(three_zones, 1, dialogue)
 }
 
 test "a full or finished zone takes nothing until it's reset" {
@@ -727,7 +681,7 @@ test "a full or finished zone takes nothing until it's reset" {
     rejected no-such-zone: the zones are 0 to 2
     matched batch=2
     """
-  check_dialogue(small, 1, dialogue)
+  check_dialogue(three_zones, 1, dialogue)
 }
 
 test "a limit that's too low is told how many zones are in use, unless the limits would cross" {
@@ -818,30 +772,11 @@ test "blank lines, extra spaces, leading zeros and line endings make no differen
     ok zone=1 state=finished pointer=20480
     matched batch=4
     """
-  expect run_with(four_zones, input) == CommandResult { stdout: "{output}\n" }
+  expect run_tool(four_zones, input) == CommandResult { stdout: "{output}\n" }
 }
 
 test "an empty input has no batch" {
   check_dialogue(four_zones, 0, "ready zones=4 zone-size=16384 capacity=12288 block-size=4096")
-}
-
-// The changes that the device has been sent, in order, written as commands. New limits are
-// written as their reply.
-fn sent_to_device() -> List<Text> {
-  appends = Devices.append.calls.map(call => {
-    (call.start_index, "append {call.args.zone} {call.args.offset} {call.args.length}")
-  })
-
-  opens = Devices.open_zone.calls.map(call => (call.start_index, "open {call.args.zone}"))
-  closes = Devices.close_zone.calls.map(call => (call.start_index, "close {call.args.zone}"))
-  finishes = Devices.finish.calls.map(call => (call.start_index, "finish {call.args.zone}"))
-  resets = Devices.reset.calls.map(call => (call.start_index, "reset {call.args.zone}"))
-  limits = Devices.set_limits.calls.map(call => {
-    (call.start_index, both_limits(call.args.limits.max_open, call.args.limits.max_active))
-  })
-
-  changes = appends + opens + closes + finishes + resets + limits
-  changes.sorted_by(sent => sent.0).map(sent => sent.1)
 }
 
 fn check_against_model(shape: Shape, limits: GivenLimits, steps: [Step]) {
@@ -849,7 +784,7 @@ fn check_against_model(shape: Shape, limits: GivenLimits, steps: [Step]) {
   for step in steps { model.take_step(step) }
   model.end_input()
 
-  outcome = run_with(model.options(), model.input)
+  outcome = run_tool(model.options(), model.input)
   expect outcome.stdout.lines().map(line => "{line.cut(':').0}") == model.replies
   expect outcome.exit_code == if model.has_rejected { 1 } else { 0 }
   expect outcome.stderr == ""

@@ -1,5 +1,5 @@
-// A plain model of the whole command, for main.tests. It's written from SPEC.md, README.md and
-// NOTES.md, and calls none of the program's code.
+// A plain model of the whole command, for tests to compare it with. It's written from SPEC.md,
+// README.md and NOTES.md, and calls none of the program's code.
 
 pub table ZoneCount | value: Int {
   one               | 1
