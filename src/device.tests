@@ -1,11 +1,14 @@
 // These tests call the real Go library, with no mirror in front of it.
 import sim
 import tasks
+import ./status
 
 fn small_geometry() -> Geometry { Geometry(3, 4096, 2048, 512) }
 
+fn small_device(limits: Limits = Limits {}) -> Device { Device.open(small_geometry(), limits) }
+
 test "the device follows appends, finishes and resets" {
-  var device = Device.open(small_geometry(), Limits {})
+  var device = small_device()
   device.append(0, 0, 2048)
   device.append(1, 4096, 512)
   device.append(2, 8192, 0)
@@ -22,7 +25,7 @@ test "the device follows appends, finishes and resets" {
 }
 
 test "the device follows opens and closes" {
-  var device = Device.open(small_geometry(), Limits {})
+  var device = small_device()
   device.open_zone(0)
   device.append(1, 4096, 512)
   device.close_zone(1)
@@ -37,40 +40,40 @@ test "the device follows opens and closes" {
 }
 
 test "the device answers each mistake with a bare status, and changes nothing" {
-  var device = Device.open(small_geometry(), Limits {})
+  var device = small_device()
   device.append(0, 0, 2048)
   device.finish(2)
   before = device.report(small_geometry())
 
-  expect device.append(1, 4096, each(100, -512)) fails glue.LibraryError { message: "status 0x02" }
-  expect device.append(1, 4096, 2560) fails glue.LibraryError { message: "status 0xb8" }
-  expect device.append(0, 2048, 512) fails glue.LibraryError { message: "status 0xb9" }
-  expect device.append(2, 8192, 512) fails glue.LibraryError { message: "status 0xb9" }
-  expect device.append(1, 4608, 512) fails glue.LibraryError { message: "status 0xbc" }
-  expect device.append(3, 12288, 512) fails glue.LibraryError { message: "status 0x80" }
-  expect device.open_zone(each(0, 2)) fails glue.LibraryError { message: "status 0xbf" }
-  expect device.close_zone(each(0..3)) fails glue.LibraryError { message: "status 0xbf" }
-  expect device.open_zone(3) fails glue.LibraryError { message: "status 0x80" }
-  expect device.close_zone(-1) fails glue.LibraryError { message: "status 0x80" }
-  expect device.finish(-1) fails glue.LibraryError { message: "status 0x80" }
-  expect device.reset(3) fails glue.LibraryError { message: "status 0x80" }
+  expect device.append(1, 4096, each(100, -512)) fails status.invalid_field
+  expect device.append(1, 4096, 2560) fails status.boundary_error
+  expect device.append(0, 2048, 512) fails status.zone_is_full
+  expect device.append(2, 8192, 512) fails status.zone_is_full
+  expect device.append(1, 4608, 512) fails status.invalid_write
+  expect device.append(3, 12288, 512) fails status.out_of_range
+  expect device.open_zone(each(0, 2)) fails status.invalid_transition
+  expect device.close_zone(each(0..3)) fails status.invalid_transition
+  expect device.open_zone(3) fails status.out_of_range
+  expect device.close_zone(-1) fails status.out_of_range
+  expect device.finish(-1) fails status.out_of_range
+  expect device.reset(3) fails status.out_of_range
   expect device.report(small_geometry()) == before
 }
 
 test "the device keeps its limits by itself" {
-  var device = Device.open(small_geometry(), Limits { max_open: 1, max_active: 2 })
+  var device = small_device(Limits { max_open: 1, max_active: 2 })
   length = each(512, 1536, 2048)
   device.append(0, 0, 512)
-  expect device.open_zone(1) fails glue.LibraryError { message: "status 0xbe" }
-  expect device.append(1, 4096, length) fails glue.LibraryError { message: "status 0xbe" }
+  expect device.open_zone(1) fails status.too_many_open
+  expect device.append(1, 4096, length) fails status.too_many_open
 
   device.close_zone(0)
   device.open_zone(1)
   device.open_zone(1)
-  expect device.open_zone(0) fails glue.LibraryError { message: "status 0xbe" }
-  expect device.append(0, 512, 1536) fails glue.LibraryError { message: "status 0xbe" }
-  expect device.open_zone(2) fails glue.LibraryError { message: "status 0xbd" }
-  expect device.append(2, 8192, length) fails glue.LibraryError { message: "status 0xbd" }
+  expect device.open_zone(0) fails status.too_many_open
+  expect device.append(0, 512, 1536) fails status.too_many_open
+  expect device.open_zone(2) fails status.too_many_active
+  expect device.append(2, 8192, length) fails status.too_many_active
   device.append(2, 8192, 0)
   expect device.report(small_geometry()) == [
     Zone { state: :closed, pointer: 512 },
@@ -80,7 +83,7 @@ test "the device keeps its limits by itself" {
 }
 
 test "the device frees a zone's room at once, and only once" {
-  var device = Device.open(small_geometry(), Limits { max_open: 1, max_active: 1 })
+  var device = small_device(Limits { max_open: 1, max_active: 1 })
   device.open_zone(0)
   match each(0..4) {
     0 => device.append(0, 0, 2048)
@@ -92,22 +95,22 @@ test "the device frees a zone's room at once, and only once" {
   device.open_zone(1)
   device.finish(0)
   device.reset(0)
-  expect device.open_zone(2) fails glue.LibraryError { message: "status 0xbd" }
+  expect device.open_zone(2) fails status.too_many_active
 }
 
 test "the device goes by new limits, whether they're its first, higher or lower" {
-  var device = Device.open(small_geometry(), Limits {})
+  var device = small_device()
   device.append(0, 0, 512)
   before = device.report(small_geometry())
   device.set_limits(Limits { max_open: 1 })
   expect device.report(small_geometry()) == before
-  expect device.open_zone(1) fails glue.LibraryError { message: "status 0xbe" }
+  expect device.open_zone(1) fails status.too_many_open
 
   device.set_limits(Limits { max_open: 2, max_active: 3 })
   device.open_zone(1)
   device.close_zone(0)
   device.set_limits(Limits { max_open: 2, max_active: 2 })
-  expect device.open_zone(2) fails glue.LibraryError { message: "status 0xbd" }
+  expect device.open_zone(2) fails status.too_many_active
   device.open_zone(0)
 }
 
@@ -117,34 +120,21 @@ test "the device refuses limits that it couldn't keep, and goes by its old ones"
   device.close_zone(0)
   device.open_zone(1)
   device.open_zone(2)
-  expect device.set_limits(Limits {
-    max_open: each(0, -1),
-    max_active: 5,
-  }) fails glue.LibraryError { message: "status 0x02" }
 
-  expect device.set_limits(Limits { max_active: 0 }) fails glue.LibraryError {
-    message: "status 0x02",
-  }
-
-  expect device.set_limits(Limits { max_open: 6, max_active: 5 }) fails glue.LibraryError {
-    message: "status 0x02",
-  }
-
-  expect device.set_limits(Limits { max_open: 2, max_active: 2 }) fails glue.LibraryError {
-    message: "status 0xbd",
-  }
-
-  expect device.set_limits(Limits { max_open: 1, max_active: 5 }) fails glue.LibraryError {
-    message: "status 0xbe",
-  }
+  too_low = each(0, -1)
+  expect device.set_limits(Limits { max_open: too_low, max_active: 5 }) fails status.invalid_field
+  expect device.set_limits(Limits { max_active: 0 }) fails status.invalid_field
+  expect device.set_limits(Limits { max_open: 6, max_active: 5 }) fails status.invalid_field
+  expect device.set_limits(Limits { max_open: 2, max_active: 2 }) fails status.too_many_active
+  expect device.set_limits(Limits { max_open: 1, max_active: 5 }) fails status.too_many_open
 
   device.open_zone(3)
-  expect device.open_zone(0) fails glue.LibraryError { message: "status 0xbe" }
-  expect device.open_zone(4) fails glue.LibraryError { message: "status 0xbd" }
+  expect device.open_zone(0) fails status.too_many_open
+  expect device.open_zone(4) fails status.too_many_active
 }
 
 fn report_with_first_zone_full(believed: Geometry) -> List<Zone> {
-  var device = Device.open(small_geometry(), Limits {})
+  var device = small_device()
   device.append(0, 0, 2048)
   device.report(believed)
 }

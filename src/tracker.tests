@@ -1,7 +1,7 @@
 // These tests use the real Go device, apart from the answers that they set.
-import glue
 import random
 import ./limits { LimitKind }
+import ./status
 
 fn small_tracker(limits: ValidLimits = Limits {}) -> Tracker {
   Tracker(Geometry(3, 4096, 2048, 512), limits)
@@ -87,12 +87,12 @@ test "an open or a close that the device drops shows in the comparison" {
 
 test "the device's refusal is passed on" {
   var tracker = small_tracker()
-  Devices.append.answer_next(glue.LibraryError { message: "status 0xbc" })
-  Devices.finish.answer_next(glue.LibraryError { message: "status 0x80" })
-  Devices.reset.answer_next(glue.LibraryError { message: "status 0x02" })
-  expect tracker.apply(:append(0, 0, 512)) fails glue.LibraryError { message: "status 0xbc" }
-  expect tracker.apply(:finish(1)) fails glue.LibraryError { message: "status 0x80" }
-  expect tracker.apply(:reset(2)) fails glue.LibraryError { message: "status 0x02" }
+  Devices.append.answer_next(status.invalid_write)
+  Devices.finish.answer_next(status.out_of_range)
+  Devices.reset.answer_next(status.invalid_field)
+  expect tracker.apply(:append(0, 0, 512)) fails status.invalid_write
+  expect tracker.apply(:finish(1)) fails status.out_of_range
+  expect tracker.apply(:reset(2)) fails status.invalid_field
 }
 
 // The device is asked directly, since the mirror would refuse first.
@@ -100,13 +100,13 @@ test "the device goes by a changed limit, and keeps the other" {
   var tracker = small_tracker(Limits { max_active: 2 })
   tracker.apply(:append(0, 0, 512))
   tracker.apply(:limit(:open, 1))
-  expect tracker.device.open_zone(1) fails glue.LibraryError { message: "status 0xbe" }
+  expect tracker.device.open_zone(1) fails status.too_many_open
 
   tracker.apply(:close(0))
   tracker.apply(:open(1))
-  expect tracker.device.open_zone(2) fails glue.LibraryError { message: "status 0xbd" }
+  expect tracker.device.open_zone(2) fails status.too_many_active
   tracker.apply(:limit(:active, 3))
-  expect tracker.device.open_zone(2) fails glue.LibraryError { message: "status 0xbe" }
+  expect tracker.device.open_zone(2) fails status.too_many_open
   expect tracker.compare().is_empty()
 }
 

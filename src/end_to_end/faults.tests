@@ -1,9 +1,9 @@
 // A device that differs from the mirror or refuses a change, and input that can't be read.
-import glue
 import system { Stdin }
 import server/scenarios { CommandResult }
 import ../device { Devices }
 import ../mirror { Zone }
+import ../status
 import ./runner { run_tool, three_zones, three_zones_ready }
 
 with scenarios
@@ -47,7 +47,7 @@ test "a mismatch is found in a later batch, whatever came before it" {
 }
 
 test "a command that the device refuses gets no ok, and ends the session" {
-  refusal = glue.LibraryError { message: "status 0xbc" }
+  refusal = status.invalid_write
   command = each("append 0 0 512", "finish 0", "reset 0")
   if command.starts_with("append") { Devices.append.answer_next(refusal) }
   if command.starts_with("finish") { Devices.finish.answer_next(refusal) }
@@ -63,7 +63,7 @@ test "a command that the device refuses gets no ok, and ends the session" {
 }
 
 test "an open or a close that the device refuses gets no ok, and ends the session" {
-  refusal = glue.LibraryError { message: "status 0xbf" }
+  refusal = status.invalid_transition
   verb = each("open", "close")
   if verb == "open" { Devices.open_zone.answer_next(refusal) }
   if verb == "close" { Devices.close_zone.answer_next(refusal) }
@@ -76,7 +76,7 @@ test "an open or a close that the device refuses gets no ok, and ends the sessio
 }
 
 test "a limit that the device refuses gets no reply, and ends the session" {
-  Devices.set_limits.answer_next(glue.LibraryError { message: "status 0x02" })
+  Devices.set_limits.answer_next(status.invalid_field)
   expect run_tool(three_zones, "limit {each("open", "active")} 1\nreset 1\n") == CommandResult {
     exit_code: 3,
     stdout: three_zones_ready,
@@ -85,7 +85,7 @@ test "a limit that the device refuses gets no reply, and ends the session" {
 }
 
 test "a refused command's line number counts every kind of line before it" {
-  Devices.finish.answer_next(glue.LibraryError { message: "status 0x80" })
+  Devices.finish.answer_next(status.out_of_range)
   expect run_tool(three_zones, "reset 0\nreset 3\nerase 1\n\nend\nfinish 0\n").stderr
     == "zonetrack: the device refused line 6, which the mirror accepted: \"status 0x80\"\n"
 }
