@@ -1,4 +1,5 @@
 // A device that differs from the mirror or refuses a change, and input that can't be read.
+import glue
 import system { Stdin }
 import server/scenarios { CommandResult }
 import ../device { Devices }
@@ -46,42 +47,38 @@ test "a mismatch is found in a later batch, whatever came before it" {
   expect outcome.stderr == "zonetrack: the device differs from the mirror after batch 2\n"
 }
 
-test "a command that the device refuses gets no ok, and ends the session" {
-  refusal = status.invalid_write
-  command = each("append 0 0 512", "finish 0", "reset 0")
-  if command.starts_with("append") { Devices.append.answer_next(refusal) }
-  if command.starts_with("finish") { Devices.finish.answer_next(refusal) }
-  if command.starts_with("reset") { Devices.reset.answer_next(refusal) }
+// Each change is refused on the line after any `earlier` one.
+table RefusedChange | earlier: Str       | line: Str        | refusal: glue.LibraryError {
+  append            | "\n"               | "append 0 0 512" | status.invalid_write
+  open              | "append 0 0 512\n" | "open 0"         | status.invalid_transition
+  close             | "append 0 0 512\n" | "close 0"        | status.invalid_transition
+  finish            | "\n"               | "finish 0"       | status.invalid_write
+  reset             | "\n"               | "reset 0"        | status.invalid_write
+  limit_open        | ""                 | "limit open 1"   | status.invalid_field
+  limit_active      | ""                 | "limit active 1" | status.invalid_field
+}
 
-  expect run_tool(three_zones, "\n{command}\nreset 1\n") == CommandResult {
+test "a change that the device refuses gets no reply, and ends the session" {
+  change = each(RefusedChange.all)
+  match change {
+    :append => Devices.append.answer_next(change.refusal)
+    :open => Devices.open_zone.answer_next(change.refusal)
+    :close => Devices.close_zone.answer_next(change.refusal)
+    :finish => Devices.finish.answer_next(change.refusal)
+    :reset => Devices.reset.answer_next(change.refusal)
+    :limit_open | :limit_active => Devices.set_limits.answer_next(change.refusal)
+  }
+
+  replied = if change.earlier.is_blank() { "" } else { "ok zone=0 state=open pointer=512\n" }
+  line_number = if change.earlier.is_empty() { 1 } else { 2 }
+  expect run_tool(three_zones, "{change.earlier}{change.line}\nreset 1\n") == CommandResult {
     exit_code: 3,
-    stdout: three_zones_ready,
-    stderr: "zonetrack: the device refused line 2, which the mirror accepted: \"status 0xbc\"\n",
+    stdout: "{three_zones_ready}{replied}",
+    stderr: "zonetrack: the device refused line {line_number}, which the mirror accepted:"
+      + " \"{change.refusal.message}\"\n",
   }
 
   expect Devices.reset(zone: 1) never called
-}
-
-test "an open or a close that the device refuses gets no ok, and ends the session" {
-  refusal = status.invalid_transition
-  verb = each("open", "close")
-  if verb == "open" { Devices.open_zone.answer_next(refusal) }
-  if verb == "close" { Devices.close_zone.answer_next(refusal) }
-
-  expect run_tool(three_zones, "append 0 0 512\n{verb} 0\nreset 1\n") == CommandResult {
-    exit_code: 3,
-    stdout: "{three_zones_ready}ok zone=0 state=open pointer=512\n",
-    stderr: "zonetrack: the device refused line 2, which the mirror accepted: \"status 0xbf\"\n",
-  }
-}
-
-test "a limit that the device refuses gets no reply, and ends the session" {
-  Devices.set_limits.answer_next(status.invalid_field)
-  expect run_tool(three_zones, "limit {each("open", "active")} 1\nreset 1\n") == CommandResult {
-    exit_code: 3,
-    stdout: three_zones_ready,
-    stderr: "zonetrack: the device refused line 1, which the mirror accepted: \"status 0x02\"\n",
-  }
 }
 
 test "a refused command's line number counts every kind of line before it" {
