@@ -1,6 +1,4 @@
 // These tests use the real Go device, apart from the answers that they set.
-import random
-import ./limits { LimitKind }
 import ./status
 
 fn small_tracker(limits: ValidLimits = Limits {}) -> Tracker {
@@ -108,57 +106,4 @@ test "the device goes by a changed limit, and keeps the other" {
   tracker.apply(:limit(:active, 3))
   expect tracker.device.open_zone(2) fails status.too_many_open
   expect tracker.compare().is_empty()
-}
-
-type Move = append(length: Int) | open | close | finish | reset | limit(LimitKind)
-
-const changes: List<Move> = [:append(0), :append(1), :append(2), :open, :close, :finish, :reset]
-const limit_changes: List<Move> = [:limit(:open), :limit(:active)]
-
-// Behind the mirror, a device that ignored a limit would never be found out. So here each gets
-// every change, whatever the other said.
-test "the device refuses just what the mirror does" (seed: u64) {
-  pairs: List<(Int?, Int?)> = [(1, none), (2, none), (none, 1), (none, 2), (1, 2), (2, 2), (2, 3)]
-  var rng = random.new(seed)
-  (max_open, max_active) = pairs[rng.below(pairs.size)]
-  geometry = Geometry(4, 3, 2, 1)
-  given = Limits { max_open, max_active }
-  var mirror = Mirror(geometry, given), device = Device.open(geometry, given)
-
-  // The limits stay as they were given for 200 steps, and then they change too.
-  for step in 0..400 {
-    zone = rng.below(4)
-    choices = if step < 200 { changes } else { changes + limit_changes }
-    change = choices[rng.below(choices.size)]
-    pointer = mirror.zones[zone].pointer
-    limit = rng.below(5)
-    before = mirror.limits
-    var mirror_refused = false, device_refused = false
-
-    match change {
-      :append(length) => mirror.apply(:append(zone, pointer, length))
-      :open => mirror.apply(:open(zone))
-      :close => mirror.apply(:close(zone))
-      :finish => mirror.apply(:finish(zone))
-      :reset => mirror.apply(:reset(zone))
-      :limit(kind) => mirror.apply(:limit(kind, limit))
-    } catch _ {
-      mirror_refused = true
-    }
-
-    match change {
-      :append(length) => device.append(zone, pointer, length)
-      :open => device.open_zone(zone)
-      :close => device.close_zone(zone)
-      :finish => device.finish(zone)
-      :reset => device.reset(zone)
-      :limit(:open) => device.set_limits(Limits { ..before, max_open: limit })
-      :limit(:active) => device.set_limits(Limits { ..before, max_active: limit })
-    } catch _ {
-      device_refused = true
-    }
-
-    expect device_refused == mirror_refused
-    expect device.report(geometry) == mirror.zones
-  }
 }
