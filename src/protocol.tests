@@ -35,24 +35,20 @@ test "a number is decimal digits that fit in 63 bits" {
   expect parse("limit active {word}") == :bad(:bad_number)
 }
 
-test "any append reads back" (zone: Natural, offset: Natural, length: Natural) {
+test "a command reads back with any numbers" (
+  zone: Natural,
+  offset: Natural,
+  length: Natural,
+  limit: Natural,
+) {
   expect parse("append {zone} {offset} {length}") == :change(:append(zone, offset, length))
-}
-
-test "any finish or reset reads back" (zone: Natural) {
-  expect parse("finish {zone}") == :change(:finish(zone))
-  expect parse("reset {zone}") == :change(:reset(zone))
-}
-
-test "any open, close or report reads back" (zone: Natural) {
   expect parse("open {zone}") == :change(:open(zone))
   expect parse("close {zone}") == :change(:close(zone))
+  expect parse("finish {zone}") == :change(:finish(zone))
+  expect parse("reset {zone}") == :change(:reset(zone))
   expect parse("report {zone}") == :report(zone)
-}
-
-test "any limit reads back" (zones: Natural) {
-  expect parse("limit open {zones}") == :change(:limit(:open, zones))
-  expect parse("limit active {zones}") == :change(:limit(:active, zones))
+  expect parse("limit open {limit}") == :change(:limit(:open, limit))
+  expect parse("limit active {limit}") == :change(:limit(:active, limit))
 }
 
 table Verb | operands: Int | usage: Str {
