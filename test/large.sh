@@ -2,6 +2,17 @@
 # Runs the built program on a device as large as a real drive, and on the largest offsets.
 set -eu
 
+# check CODE OPTION...: given the file `commands`, the program exits with CODE within a minute, and
+# prints just what's in the file `expected`.
+check() {
+  wanted=$1
+  shift
+  code=0
+  timeout 60 "$PROGRAM" "$@" < commands > replies || code=$?
+  [ "$code" = "$wanted" ] || { echo "$*: expected exit code $wanted, but got $code"; exit 1; }
+  cmp expected replies || { echo "$*: the replies differ"; diff expected replies | head; exit 1; }
+}
+
 # 100,000 zones of 256 MiB. Each is filled by two appends, in batches of 1,000 zones.
 awk 'BEGIN {
   size = 256 * 2^20; half = 96 * 2^20
@@ -17,23 +28,20 @@ awk 'BEGIN {
     }
   }
 }' > commands
-"$PROGRAM" --zones 100000 --zone-size 268435456 --capacity 201326592 < commands > replies
-cmp expected replies
+check 0 --zones 100000 --zone-size 268435456 --capacity 201326592
 
 # Two zones of 2^62 - 1 bytes, so that an offset plus a length would overflow.
-code=0
-"$PROGRAM" --zones 2 --zone-size 4611686018427387903 --capacity 4611686018427387902 --block-size 1 \
-  > replies <<END || code=$?
+cat > commands <<END
 append 1 4611686018427387903 9223372036854775807
 append 1 4611686018427387903 4611686018427387902
 END
-[ "$code" = 1 ] || { echo "expected exit code 1, but got $code"; exit 1; }
-diff - replies <<END
+cat > expected <<END
 ready zones=2 zone-size=4611686018427387903 capacity=4611686018427387902 block-size=1
 rejected past-capacity: length 9223372036854775807 is more than the 4611686018427387902 bytes left in the zone
 ok zone=1 state=full pointer=9223372036854775805
 matched batch=1
 END
+check 1 --zones 2 --zone-size 4611686018427387903 --capacity 4611686018427387902 --block-size 1
 
 # A million zones, of which 200,000 are written and closed in turn, until the limit is used up. If
 # a command counted the zones, this would take many minutes and not a second or two.
@@ -53,11 +61,7 @@ awk 'BEGIN {
   for (zone = 1; zone < 200000; zone++) printf ",%d", zone > "expected"
   print "\nmatched batch=1" > "expected"
 }' > commands
-code=0
-timeout 60 "$PROGRAM" --zones 1000000 --zone-size 4 --capacity 2 --block-size 1 \
-  --max-open 1 --max-active 200000 < commands > replies || code=$?
-[ "$code" = 1 ] || { echo "expected exit code 1, but got $code"; exit 1; }
-cmp expected replies
+check 1 --zones 1000000 --zone-size 4 --capacity 2 --block-size 1 --max-open 1 --max-active 200000
 
 # A million zones again, with both limits raised for each of 200,000 zones, and then lowered too far.
 # If `limit` counted or copied the zones, this would take many minutes too.
@@ -74,8 +78,4 @@ awk 'BEGIN {
   print "rejected too-many-active: the limit is 200000, so finish or reset an active zone" > "expected"
   print "matched batch=1" > "expected"
 }' > commands
-code=0
-timeout 60 "$PROGRAM" --zones 1000000 --zone-size 4 --capacity 2 --block-size 1 \
-  < commands > replies || code=$?
-[ "$code" = 1 ] || { echo "expected exit code 1, but got $code"; exit 1; }
-cmp expected replies
+check 1 --zones 1000000 --zone-size 4 --capacity 2 --block-size 1
