@@ -2,7 +2,7 @@
 import ./device { Device, Devices }
 import ./geometry { Geometry }
 import ./limits { Limits, ValidLimits }
-import ./mirror { Change, Mirror, Rejection, Zone, is_set }
+import ./mirror { Change, Mirror, Rejection, Zone, has_new_limit }
 
 pub type Tracker { pub readonly mirror: Mirror, device: Device }
 
@@ -42,7 +42,7 @@ pub fn Tracker.apply(edit self, change: Change) {
   claim before Devices.finish(_, zone) { is_allowed and change == :finish(zone) }
   claim before Devices.reset(_, zone) { is_allowed and change == :reset(zone) }
   claim before Devices.set_limits(_, sent) {
-    is_allowed and change is :limit(kind, limit) and is_set(sent, before.limits, kind, limit)
+    is_allowed and change is :limit(kind, limit) and has_new_limit(sent, before.limits, kind, limit)
   }
 
   claim succeeds == has_device_taken(change, @mirror.limits)

@@ -42,10 +42,11 @@ spec fn Mirror.bears_out_limit(self, reason: Rejection, kind: LimitKind, limit: 
 spec fn Mirror.shows_limit(self, before: Mirror, kind: LimitKind, limit: Int) -> Bool {
   @geometry == before.geometry
     and @zones == before.zones
-    and is_set(@limits, before.limits, kind, limit)
+    and has_new_limit(@limits, before.limits, kind, limit)
 }
 
-pub spec fn is_set(limits: Limits, before: Limits, kind: LimitKind, limit: Int) -> Bool {
+// Whether `limits` has that limit, and the other one is as it was before.
+pub spec fn has_new_limit(limits: Limits, before: Limits, kind: LimitKind, limit: Int) -> Bool {
   match kind {
     :open => limits.max_open == limit and limits.max_active == before.max_active
     :active => limits.max_active == limit and limits.max_open == before.max_open
